@@ -1,0 +1,25 @@
+import ./samples { well }
+
+test "rain wets the top of the soil most, and the dry season leaves the bottom dampest" {
+  (top, bottom) =
+    (Spot { x: 0.0, y: 0.0, ground: :soil }, Spot { x: 0.0, y: 0.0, ground: :soil, layer: 2 })
+  expect Weather.all.map(weather => top.dampness(weather)) == [80, 100, 50, 14, 0]
+  expect Weather.all.map(weather => bottom.dampness(weather)) == [48, 68, 38, 30, 4]
+}
+
+test "the cenote and its seep outlast any weather" (weather: Weather) {
+  expect Spot { x: 0.0, y: 0.0, ground: :pool }.dampness(weather) == 100
+  expect Spot { x: 0.0, y: 0.0, ground: :rock, layer: 8, seep: 40 }.dampness(weather) == 40
+}
+
+test "a crack costs the toll of the ground that it leads into" {
+  expect well().crack_between(3, 4) == Crack { to: 4, length: 50, cost: 7 }
+  expect well().crack_between(4, 3) == Crack { to: 3, length: 50, cost: 2 }
+  expect well().crack_between(0, 4) is none
+}
+
+test "a spread counts cracks from the nearest start, and stops at its limit" {
+  steps = well().spread([0, 7], 1)
+  expect steps.keys().sorted() == [0, 1, 2, 3, 6, 7]
+  expect steps.get(7) == 0 and steps.get(6) == 1
+}

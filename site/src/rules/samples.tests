@@ -1,0 +1,28 @@
+import ./land { Land, Spot }
+
+// A land that's small enough to work out by hand. Every crack is 50 long.
+//
+//     1 - 0 - 2    the trunk, with topsoil on each side
+//         3        deep soil
+//         4        limestone
+//         5        the cave's roof
+//         6        air
+//         7        the pool
+pub fn well() -> Land {
+  var land = Land {
+    spots: [
+      Spot { x: 0.0, y: 0.0, ground: :soil },
+      Spot { x: -50.0, y: 0.0, ground: :soil },
+      Spot { x: 50.0, y: 0.0, ground: :soil, layer: 1 },
+      Spot { x: 0.0, y: 50.0, ground: :soil, layer: 2 },
+      Spot { x: 0.0, y: 100.0, ground: :rock, layer: 5, seep: 50 },
+      Spot { x: 0.0, y: 150.0, ground: :roof },
+      Spot { x: 0.0, y: 200.0, ground: :air },
+      Spot { x: 0.0, y: 250.0, ground: :pool },
+    ],
+  }
+
+  for beside in 1..=3 { land.join(0, beside) }
+  for below in 4..=7 { land.join(below - 1, below) }
+  land
+}
