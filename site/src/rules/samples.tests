@@ -1,4 +1,5 @@
 import ./land { Land, Spot }
+import ./roots { Roots }
 
 // A land that's small enough to work out by hand. Every crack is 50 long.
 //
@@ -25,4 +26,15 @@ pub fn well() -> Land {
   for beside in 1..=3 { land.join(0, beside) }
   for below in 4..=7 { land.join(below - 1, below) }
   land
+}
+
+// Roots in the well's spots up to `last`. Each has the same number as its spot.
+pub fn well_roots(last: Size) -> Roots {
+  var roots = Roots()
+  for spot in 1..=last {
+    parent = if spot <= 3 { 0 } else { spot - 1 }
+    _ = roots.extend(parent, well().crack_between(parent, spot) else panic("the well has it"))
+  }
+
+  roots
 }

@@ -1,0 +1,121 @@
+// The branching network of roots. Each Root is one stretch, which fills one crack.
+import ./land { Crack, trunk_spot }
+
+// `bore` is how easily water passes, `upkeep` is in quarters of a unit of sugar each season, and
+// `price` is the sugar that it takes to thicken one stretch to this girth.
+pub table Girth | bore: Int | upkeep: Size | price: Size {
+  thread        | 2         | 1            | 0
+  cord          | 8         | 2            | 1
+  rope          | 28        | 3            | 2
+  pillar        | 100       | 5            | 4
+}
+
+pub table thicker(girth: Girth) -> Girth {
+  :thread          => :cord
+  :cord            => :rope
+  :rope or :pillar => :pillar
+}
+
+pub data Root {
+  spot: Size,    // Where it ends.
+  parent: Size,  // The root that it grew from.
+  length: Size,
+  girth: Girth = :thread,
+  is_living: Bool = true,
+}
+
+// The first root stands for the foot of the trunk, and is its own parent.
+pub const trunk = 0
+
+// A root is known by its position in `all`, so dead roots stay in the list.
+pub type Roots { pub readonly all: List<Root> }
+  claim @all.size > 0 and @all[trunk].is_living
+  // A root comes after its parent, so following parents always ends at the trunk.
+  claim every at in 1..@all.size { @all[at].parent < at }
+  // Nothing lives beyond a cut.
+  claim every at in 1..@all.size {
+    if @all[at].is_living { @all[@all[at].parent].is_living }
+  }
+
+pub fn Roots.new() -> Roots {
+  Roots { all: [Root { spot: trunk_spot, parent: trunk, length: 0, girth: :pillar }] }
+}
+
+// Whether there's a dead stretch anywhere between this root and the trunk.
+pub spec fn is_cut_off(all: [Root], at: Int) -> Bool {
+  decreases at
+
+  if not 0 <= at < all.size or not all[at].is_living { return true }
+  all[at].parent < at and is_cut_off(all, all[at].parent)
+}
+
+pub proof fn cut_off_means_dead(roots: Roots, at: Int) {
+  require 0 <= at < roots.all.size
+  claim is_cut_off(roots.all, at) == not roots.all[at].is_living
+  decreases at
+
+  if at != trunk { cut_off_means_dead(roots, roots.all[at].parent) }
+}
+
+pub fn Roots.is_living(self, at: Size) -> Bool { at < @all.size and @all[at].is_living }
+
+pub fn Roots.fills(self, spot: Size) -> Bool {
+  @all.any(root => root.is_living and root.spot == spot)
+}
+
+// The living root that ends at a spot.
+pub fn Roots.ending_at(self, spot: Size) -> Size? {
+  @all.find_where(root => root.is_living and root.spot == spot)
+}
+
+pub fn Roots.living_count(self) -> Int { @all.count(root => root.is_living) }
+
+// The stretches that water passes through on its way from this root to the trunk.
+pub fn Roots.way_up(self, from: Size) -> List<Size> {
+  var way = List<Size>(), at = from
+  while at != trunk {
+    way.push(at)
+    at = @all[at].parent
+  }
+
+  way
+}
+
+// The stretches on the way up that hold the water back most, unless they can get no thicker.
+pub fn Roots.bottleneck(self, from: Size) -> List<Size> {
+  way = @way_up(from).filter(at => @all[at].girth != :pillar)
+  narrowest = way.map(at => @all[at].girth.bore).min()
+  way.filter(at => @all[at].girth.bore == narrowest)
+}
+
+// The sugar that the roots need each season, rounded up to a whole unit. The trunk needs none.
+pub fn Roots.upkeep(self) -> Int {
+  claim result >= 0
+
+  @all[1..].sum(root => if root.is_living { Int(root.girth.upkeep) } else { 0 }).ceil_div(4)
+}
+
+pub fn Roots.extend(edit self, parent: Size, crack: Crack) -> Size {
+  require @is_living(parent) and not @fills(crack.to)
+  claim @all == old @all + [Root { spot: crack.to, parent, length: crack.length }]
+
+  @all.push(Root { spot: crack.to, parent, length: crack.length })
+  @all.size - 1
+}
+
+pub fn Roots.thicken(edit self, at: Size) { @all[at].girth = thicker(@all[at].girth) }
+
+// Kills a root and all that grew from it.
+pub fn Roots.cut(edit self, cut: Size) {
+  require trunk < cut < @all.size
+  claim @all.size == old @all.size
+  claim every at in 1..@all.size {
+    was = (old @all)[at]
+    @all[at]
+      == Root { ..was, is_living: was.is_living and at != cut and @all[was.parent].is_living }
+  }
+
+  for at in cut..@all.size {
+    if at == cut or not @all[@all[at].parent].is_living { @all[at].is_living = false }
+  }
+}
