@@ -1,0 +1,59 @@
+import random
+import ./karst { carve }
+import ./land { Crack }
+import ./samples { well, well_roots }
+
+test "one thread in wet topsoil, worked by hand" {
+  // Each spot offers 3,000 drops. The thread's capacity is 28,000, so it passes 28/31 of its own.
+  flow = rise(well_roots(1), well(), :storm)
+  expect flow.supplied == [3000, 2709] and flow.carried == [5709, 2709]
+  expect flow.water() == 5
+}
+
+test "a longer stretch passes less, and a thicker one more" {
+  var roots = Roots()
+  _ = roots.extend(trunk, Crack { to: 1, length: 200, cost: 2 })
+  expect rise(roots, well(), :storm).supplied[1] == 2100
+  roots.thicken(1)
+  expect rise(roots, well(), :storm).supplied[1] == 2709
+}
+
+test "a root in the pool gives nothing once the way to it is cut" {
+  var roots = well_roots(7)
+  expect rise(roots, well(), :drought).water() == 4
+  roots.cut(4)
+  flow = rise(roots, well(), :drought)
+  expect flow.carried[4..] == [0, 0, 0, 0]
+  expect flow.supplied[..4] == rise(well_roots(3), well(), :drought).supplied
+}
+
+// The textbook's answer, in floats: conductances add in parallel, and resistances add in series.
+fn conductance(roots: Roots, land: Land, weather: Weather, at: Size) -> F64 {
+  root = roots.all[at]
+  spot = land.spots[root.spot]
+  var total = F64(spot.dampness(weather) * spot.ground.yield)
+  for child in at + 1..roots.all.size {
+    if roots.all[child].parent == at and roots.is_living(child) {
+      total += conductance(roots, land, weather, child)
+    }
+  }
+
+  1.0 / (1.0 / total + F64(root.length) / (700_000.0 * F64(root.girth.bore)))
+}
+
+test "any network gives what the same circuit would" (seed: Int, weather: Weather) {
+  land = carve(1)
+  var rng = random.new(seed), roots = Roots()
+  for _ in 0..150 {
+    at = rng.below(roots.all.size)
+    if not roots.is_living(at) { continue }
+    crack = rng.choice(land.spots[roots.all[at].spot].cracks) else continue
+    if not roots.fills(crack.to) { _ = roots.extend(at, crack) }
+    if rng.chance(0.2) { roots.thicken(at) }
+    if at != trunk and rng.chance(0.03) { roots.cut(at) }
+  }
+
+  // Each root may round away a drop.
+  total = rise(roots, land, weather).supplied.sum(drops => F64(drops))
+  expect (total - conductance(roots, land, weather, trunk)).abs() <= F64(roots.all.size)
+}
