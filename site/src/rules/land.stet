@@ -14,8 +14,8 @@ pub table Ground | label: Str        | yield: Size | toll: Size {
 
 pub type Dampness = Int where 0 <= it <= 100
 
-// A way out of a spot. `to` is a position in the land's spots, and `cost` is in sugar.
-pub data Crack { to: Size, length: Size, cost: Size }
+// A way out of a spot. `to` is a position in the land's spots.
+pub data Crack { to: Size, length: Size }
 
 pub data Spot {
   x: F64,
@@ -52,13 +52,15 @@ pub fn Land.add(edit self, take spot: Spot) -> Size {
 // Opens a crack that roots can follow in either direction.
 pub fn Land.join(edit self, a: Size, b: Size) {
   length = @spots[a].distance_to(@spots[b].x, @spots[b].y).to_int_clamped(1, 1000)
-  @spots[a].cracks.push(Crack { to: b, length, cost: @spots[b].ground.toll })
-  @spots[b].cracks.push(Crack { to: a, length, cost: @spots[a].ground.toll })
+  @spots[a].cracks.push(Crack { to: b, length })
+  @spots[b].cracks.push(Crack { to: a, length })
 }
 
 pub fn Land.crack_between(self, from: Size, to: Size) -> Crack? {
   @spots[from].cracks.first_where(crack => crack.to == to)
 }
+
+pub fn Land.toll(self, spot: Size) -> Int { @spots[spot].ground.toll }
 
 pub fn Land.spots_of(self, ground: Ground) -> List<Size> {
   var found = List<Size>()

@@ -12,10 +12,11 @@ test "the cenote and its seep outlast any weather" (weather: Weather) {
   expect Spot { x: 0.0, y: 0.0, ground: :rock, layer: 8, seep: 40 }.dampness(weather) == 40
 }
 
-test "a crack costs the toll of the ground that it leads into" {
-  expect well().crack_between(3, 4) == Crack { to: 4, length: 50, cost: 7 }
-  expect well().crack_between(4, 3) == Crack { to: 3, length: 50, cost: 2 }
+test "a crack runs both ways, and the ground at each end has its toll" {
+  expect well().crack_between(3, 4) == Crack { to: 4, length: 50 }
+  expect well().crack_between(4, 3) == Crack { to: 3, length: 50 }
   expect well().crack_between(0, 4) is none
+  expect well().toll(4) == 7 and well().toll(3) == 2
 }
 
 test "a spread counts cracks from the nearest start, and stops at its limit" {

@@ -1,5 +1,5 @@
 // The branching network of roots. Each Root is one stretch, which fills one crack.
-import ./land { Crack, trunk_spot }
+import ./land { Crack, Land, trunk_spot }
 
 // `bore` is how easily water passes, `upkeep` is in quarters of a unit of sugar each season, and
 // `price` is the sugar that it takes to thicken one stretch to this girth.
@@ -95,8 +95,12 @@ pub fn Roots.upkeep(self) -> Int {
   @all[1..].sum(root => if root.is_living { Int(root.girth.upkeep) } else { 0 }).ceil_div(4)
 }
 
+// The sugar that it took to grow every root there has been.
+pub spec fn Roots.worth(self, land: Land) -> Int { @all.sum(root => land.toll(root.spot)) }
+
 pub fn Roots.extend(edit self, parent: Size, crack: Crack) -> Size {
-  require @is_living(parent) and not @fills(crack.to)
+  require @is_living(parent)
+  proved require not @fills(crack.to)
   claim @all == old @all + [Root { spot: crack.to, parent, length: crack.length }]
 
   @all.push(Root { spot: crack.to, parent, length: crack.length })

@@ -6,7 +6,7 @@ test "a cut kills everything beyond it, and frees its spots" {
   expect roots.all.map(root => root.is_living)
     == [true, true, true, true, false, false, false, false]
   expect roots.ending_at(3) == 3 and roots.ending_at(4) is none
-  expect roots.extend(3, Crack { to: 4, length: 50, cost: 7 }) == 8
+  expect roots.extend(3, Crack { to: 4, length: 50 }) == 8
   expect roots.ending_at(4) == 8 and not roots.is_living(5)
 }
 

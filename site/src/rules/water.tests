@@ -12,7 +12,7 @@ test "one thread in wet topsoil, worked by hand" {
 
 test "a longer stretch passes less, and a thicker one more" {
   var roots = Roots()
-  _ = roots.extend(trunk, Crack { to: 1, length: 200, cost: 2 })
+  _ = roots.extend(trunk, Crack { to: 1, length: 200 })
   expect rise(roots, well(), :storm).supplied[1] == 2100
   roots.thicken(1)
   expect rise(roots, well(), :storm).supplied[1] == 2709

@@ -1,0 +1,100 @@
+// Growing tips: which crack each one takes, and what that costs.
+import ./calendar { Weather }
+import ./land { Crack, Land }
+import ./roots { Root, Roots }
+
+// How many cracks a tip can grow along in a season.
+pub const guided_pace = 2
+const unguided_pace = 1
+
+// `course` has the spots that the player has nudged the tip toward, nearest first.
+pub data Tip { root: Size, course: List<Size> = [] }
+
+pub fn Tip.is_guided(self) -> Bool { not @course.is_empty() }
+
+// The dampest of the cracks that lead from a spot to one that no living root fills.
+pub fn dampest_crack(from: Size, roots: Roots, land: Land, weather: Weather) -> Crack? {
+  spec cracks = land.spots[from].cracks
+  claim (result is none) == (every crack in cracks { roots.fills(crack.to) })
+  claim if result is some(chosen) {
+    cracks.has(chosen) and not roots.fills(chosen.to) and every other in cracks {
+      roots.fills(other.to)
+        or land.spots[other.to].dampness(weather) <= land.spots[chosen.to].dampness(weather)
+    }
+  }
+
+  open = land.spots[from].cracks.filter(crack => not roots.fills(crack.to))
+  open.max_by(crack => land.spots[crack.to].dampness(weather))
+}
+
+// Moves the tip along one crack if `sugar` is enough, and returns what that cost.
+fn Tip.advance(edit self, edit roots: Roots, sugar: Int, land: Land, weather: Weather) -> Int {
+  claim result == 0 or 0 < result <= sugar
+  claim roots.worth(land) == (old roots).worth(land) + result
+
+  // An unguided tip takes the dampest crack that it can reach, or waits until it can pay for that.
+  claim if not old @is_guided() {
+    match dampest_crack((old roots).all[old @root].spot, old roots, land, weather) {
+      some(crack) if land.toll(crack.to) <= sugar => roots.all
+        == (old roots).all + [Root { spot: crack.to, parent: old @root, length: crack.length }]
+      else => roots.all == (old roots).all
+    }
+  }
+
+  from = roots.all[@root].spot
+  choice = match @course.first() {
+    some(next) => land.crack_between(from, next)
+    none => dampest_crack(from, roots, land, weather)
+  }
+
+  crack = choice else return 0
+
+  // Courses can overlap. A tip that finds its way already grown goes on from there.
+  var cost = 0
+  if roots.ending_at(crack.to) is some(grown) {
+    @root = grown
+  } else {
+    cost = land.toll(crack.to)
+    if cost > sugar { return 0 }
+    @root = roots.extend(@root, crack)
+  }
+
+  if @is_guided() { _ = @course.remove(0) }
+  cost
+}
+
+// A season's growth. Guided tips are fed first. Returns the sugar that it took.
+pub fn grow(
+  edit tips: List<Tip>,
+  edit roots: Roots,
+  sugar: Int,
+  land: Land,
+  weather: Weather,
+) -> Int {
+  require sugar >= 0
+  claim 0 <= result <= sugar
+  claim roots.worth(land) == (old roots).worth(land) + result
+
+  tips.sort_by(tip => not tip.is_guided())
+  var spent = 0
+  for edit tip in tips {
+    pace = if tip.is_guided() { min(guided_pace, tip.course.size) } else { unguided_pace }
+    for _ in 0..pace {
+      spent += tip.advance(edit roots, sugar - spent, land, weather)
+    }
+  }
+
+  tips = still_growing(tips, roots, land)
+  spent
+}
+
+// A tip stops when it's boxed in, and tips that have met become one.
+fn still_growing(tips: [Tip], roots: Roots, land: Land) -> List<Tip> {
+  var kept = List<Tip>()
+  for tip in tips {
+    has_room = land.spots[roots.all[tip.root].spot].cracks.any(crack => not roots.fills(crack.to))
+    if (tip.is_guided() or has_room) and not kept.has(tip) { kept.push(tip) }
+  }
+
+  kept
+}

@@ -1,0 +1,50 @@
+import ./samples { well, well_roots }
+
+// Grows tips in the well for a season, and gives the spots that they filled and the cost.
+fn season(
+  take tips: List<Tip>,
+  last_root: Size,
+  sugar: Int,
+  weather: Weather,
+) -> (List<Size>, Int) {
+  var roots = well_roots(last_root)
+  spent = grow(edit tips, edit roots, sugar, well(), weather)
+  (roots.all[last_root + 1..].map(root => root.spot), spent)
+}
+
+test "an unguided tip goes for the topsoil in the rain, and dives in the dry season" {
+  expect season([Tip { root: 0 }], 0, 99, :rain) == ([1], 2)
+  expect season([Tip { root: 0 }], 0, 99, :dry) == ([3], 2)
+}
+
+test "it passes over a crack that's already filled" {
+  expect season([Tip { root: 0 }], 1, 99, :rain) == ([2], 2)
+}
+
+test "a guided tip follows its course two cracks a season, as far as the sugar goes" {
+  diver = Tip { root: 0, course: [3, 4, 5] }
+  expect season([diver], 0, 99, :rain) == ([3, 4], 9)
+  expect season([diver], 0, 9, :rain) == ([3, 4], 9)
+  expect season([diver], 0, 8, :rain) == ([3], 2)
+  expect season([diver], 0, 1, :rain) == ([], 0)
+}
+
+test "a guided tip stops at its goal for the season" {
+  expect season([Tip { root: 0, course: [3] }], 0, 99, :rain) == ([3], 2)
+}
+
+test "guided tips are fed first" {
+  expect season([Tip { root: 0 }, Tip { root: 0, course: [3] }], 0, 2, :rain) == ([3], 2)
+}
+
+test "tips that share a course pay for it once, and become one" {
+  var roots = Roots(), tips = List.filled(2, Tip { root: 0, course: [3, 4] })
+  expect grow(edit tips, edit roots, 99, well(), :rain) == 9
+  expect tips == [Tip { root: 2 }]
+}
+
+test "a tip at a dead end stops being a tip" {
+  var roots = well_roots(6), tips: List<Tip> = [Tip { root: 6 }]
+  expect grow(edit tips, edit roots, 99, well(), :rain) == 6
+  expect tips.is_empty()
+}
