@@ -68,7 +68,15 @@ pub fn Roots.ending_at(self, spot: Size) -> Size? {
   @all.find_where(root => root.is_living and root.spot == spot)
 }
 
-pub fn Roots.living_count(self) -> Int { @all.count(root => root.is_living) }
+// Every living root, apart from the trunk.
+pub fn Roots.living(self) -> List<Size> {
+  var found = List<Size>()
+  for at in 1..@all.size {
+    if @all[at].is_living { found.push(at) }
+  }
+
+  found
+}
 
 // The stretches that water passes through on its way from this root to the trunk.
 pub fn Roots.way_up(self, from: Size) -> List<Size> {

@@ -13,7 +13,7 @@ test "a cut kills everything beyond it, and frees its spots" {
 test "a cut spares younger roots on other branches" {
   var roots = well_roots(7)
   roots.cut(1)
-  expect roots.living_count() == 7
+  expect roots.living() == [2, 3, 4, 5, 6, 7]
 }
 
 test "upkeep is a quarter for each living thread, rounded up" {

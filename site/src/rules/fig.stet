@@ -1,0 +1,125 @@
+// The tree and its sugar. Only this file can change how much sugar it holds.
+import ./calendar { Weather }
+import ./land { Land }
+import ./roots { Roots, thicker, trunk }
+import ./tips { Tip, grow }
+import ./water { rise }
+
+// A fig with fewer leaves than this has died.
+pub const fewest_leaves = 4
+pub const most_leaves = 60
+const most_new_leaves = 4
+
+// What happened in one season.
+pub data Ledger {
+  water: Int,
+  thirst: Int,
+  made: Int,
+  upkeep: Int,
+  growth: Int,
+  starved: Int,  // The stretches of root that died because their upkeep couldn't be paid.
+  leaf_change: Int,
+}
+
+pub type Fig {
+  pub readonly roots: Roots,
+  pub readonly tips: List<Tip>,
+  pub readonly sugar: Int,
+  pub readonly leaves: Size,
+}
+  // The tree never spends sugar that it doesn't hold.
+  claim @sugar >= 0
+
+// A seedling has put out three short roots, each with a tip.
+pub fn Fig.new(land: Land) -> Fig {
+  var roots = Roots(), tips = List.filled(3, Tip { root: trunk })
+  _ = grow(edit tips, edit roots, 100, land, :rain)
+  Fig { roots, tips, sugar: 14, leaves: 8 }
+}
+
+pub fn Fig.is_alive(self) -> Bool { @leaves >= fewest_leaves }
+
+// The roots drink and the leaves make sugar. Then upkeep is paid, and the tips grow on what's left.
+pub fn Fig.live_season(edit self, land: Land, weather: Weather) -> Ledger {
+  // Growth and upkeep never spend more than the tree holds, and every unit is accounted for.
+  claim result.upkeep >= 0 and result.growth >= 0
+  claim result.upkeep + result.growth <= old @sugar + result.made
+  claim @sugar == old @sugar + result.made - result.upkeep - result.growth
+
+  // Nothing comes free: each new root is paid for, and each unit of sugar takes one of water.
+  claim @roots.worth(land) == (old @roots).worth(land) + result.growth
+  claim result.made == min(rise(old @roots, land, weather).water(), old @leaves)
+
+  flow = rise(@roots, land, weather)
+  (water, thirst) = (flow.water(), @leaves + weather.heat)
+  made = min(water, @leaves)
+  @sugar += made
+
+  starved = @starve_unaffordable(flow.carried)
+  upkeep = @roots.upkeep()
+  @sugar -= upkeep
+
+  growth = grow(edit @tips, edit @roots, @sugar, land, weather)
+  @sugar -= growth
+
+  leaf_change = leaves_after(@leaves, water - thirst) - @leaves
+  @leaves += leaf_change
+  Ledger { water, thirst, made, upkeep, growth, starved, leaf_change }
+}
+
+// Each spare unit of water opens a leaf, and every two that are missing drop one.
+fn leaves_after(leaves: Int, spare_water: Int) -> Int {
+  change = if spare_water >= 0 {
+    min(spare_water, most_new_leaves)
+  } else {
+    spare_water.floor_div(2)
+  }
+
+  (leaves + change).clamp(0, most_leaves)
+}
+
+// Lets the roots that carry least die, the youngest first, until it can pay for the rest.
+fn Fig.starve_unaffordable(edit self, carried: [Size]) -> Int {
+  count_before = @roots.living().size
+  while @roots.upkeep() > @sugar {
+    idlest = @roots.living().min_by(at => (carried[at], -at))
+    @cut(idlest else panic("only living roots need upkeep"))
+  }
+
+  count_before - @roots.living().size
+}
+
+pub fn Fig.cut(edit self, root: Size) {
+  @roots.cut(root)
+  @tips = @tips.filter(tip => @roots.is_living(tip.root))
+}
+
+pub fn Fig.price_to_thicken(self, root: Size) -> Int {
+  @roots.bottleneck(root).sum(at => Int(thicker(@roots.all[at].girth).price))
+}
+
+// Thickens the thinnest stretches between a root and the trunk. Returns false if it can't pay.
+pub fn Fig.thicken(edit self, root: Size) -> Bool {
+  claim result == (old @price_to_thicken(root) <= old @sugar)
+  claim if result {
+    @sugar == old @sugar - old @price_to_thicken(root)
+  } else {
+    identical(self, old self)
+  }
+
+  price = @price_to_thicken(root)
+  if price > @sugar { return false }
+  @sugar -= price
+  for at in @roots.bottleneck(root) { @roots.thicken(at) }
+  true
+}
+
+// Sends a tip from a root along a course. That's its unguided tip, or else a new side shoot.
+pub fn Fig.guide(edit self, root: Size, take course: List<Size>) {
+  @tips.retain(tip => tip.root != root or tip.is_guided())
+  @tips.push(Tip { root, course })
+}
+
+pub fn Fig.rest(edit self, should_rest: fn(Tip) -> Bool) {
+  @tips.retain(tip => not should_rest(tip))
+}

@@ -1,0 +1,51 @@
+import ./samples { well, well_roots }
+
+fn fig_in_well(last_root: Size, sugar: Size, leaves: Size = 8) -> Fig {
+  Fig { roots: well_roots(last_root), tips: [], sugar, leaves }
+}
+
+test "a season of storms, worked by hand" {
+  // The four spots in the soil supply 3,000, 2,709, 2,311 and 1,901 drops.
+  var fig = fig_in_well(3, 5)
+  fig.guide(3, [4, 5])
+  ledger = fig.live_season(well(), :storm)
+  expect ledger
+    == Ledger { water: 9, thirst: 8, made: 8, upkeep: 1, growth: 12, starved: 0, leaf_change: 1 }
+  expect fig.sugar == 0 and fig.leaves == 9 and fig.roots.living() == [1, 2, 3, 4, 5]
+}
+
+test "upkeep comes before growth" {
+  var fig = fig_in_well(3, 7, leaves: 20)
+  fig.guide(3, [4])
+  ledger = fig.live_season(well(), :drought)
+  expect ledger
+    == Ledger { water: 0, thirst: 26, made: 0, upkeep: 1, growth: 0, starved: 0, leaf_change: -13 }
+  expect fig.sugar == 6
+}
+
+test "when upkeep can't be paid, the idlest roots starve, and no more than need to" {
+  var fig = fig_in_well(6, 1)
+  fig.guide(6, [7])
+  ledger = fig.live_season(well(), :drought)
+  expect ledger.starved == 2 and ledger.upkeep == 1 and fig.sugar == 0
+  expect fig.roots.living() == [1, 2, 3, 4] and fig.tips.is_empty()
+}
+
+test "with no sugar at all, only the trunk is left" {
+  var fig = fig_in_well(6, 0)
+  expect fig.live_season(well(), :drought).starved == 6
+  expect fig.sugar == 0 and not fig.is_alive()
+}
+
+test "thickening is paid in full, or not done at all" {
+  var fig = fig_in_well(5, 8)
+  expect fig.thicken(5) and fig.sugar == 5
+  expect fig.price_to_thicken(5) == 6 and not fig.thicken(5)
+  expect fig.thicken(4) and fig.sugar == 1
+  expect fig.roots.all[1..].map(root => root.girth) == [:thread, :thread, :rope, :rope, :cord]
+}
+
+test "leaves open four at most, and fall by half of what's missing" {
+  expect [9, 3, 0, -1, -4, -99].map(spare => leaves_after(10, spare)) == [14, 13, 10, 9, 8, 0]
+  expect leaves_after(59, 9) == 60
+}
