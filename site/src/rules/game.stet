@@ -1,0 +1,88 @@
+// A whole game: the moves that a player can make, and how it ends.
+import ./calendar { Weather, season_count, weather_in }
+import ./fig { Fig, Ledger }
+import ./land { Land }
+import ./roots { trunk }
+import ./routes { Route, find_route }
+
+// A `root` is a position among the fig's roots, and a `goal` is one among the land's spots.
+pub type Move =
+  | nudge(root: Size, goal: Size)
+  | reach(goal: Size)  // A nudge from whichever root is nearest.
+  | call_off(goal: Size)
+  | thicken(root: Size)
+  | abandon(root: Size)
+  | rest(root: Size)
+  | rest_unguided
+  | pass_season
+
+// `history` has a ledger for each season that has passed.
+pub data Game { land: Frozen<Land>, fig: Fig, history: List<Ledger> = [] }
+
+pub fn Game.new(take land: Land) -> Game { Game { fig: Fig(land), land: Frozen.of(land) } }
+
+pub fn Game.season(self) -> Size { @history.size }
+
+pub fn Game.weather(self) -> Weather { weather_in(@season()) }
+
+pub fn Game.is_over(self) -> Bool { not @fig.is_alive() or @season() >= season_count }
+
+// How many living roots hang in the pool.
+pub fn Game.curtain(self) -> Int {
+  @fig.roots.all.count(root => root.is_living and @land.spots[root.spot].ground == :pool)
+}
+
+// The way to a goal from the given root, or else from the nearest, where a tip wins a tie.
+pub fn Game.route(self, from: Size?, goal: Size) -> Route? {
+  free_tips = @fig.tips.filter(tip => not tip.is_guided()).map(tip => tip.root)
+  starts: List<Size> = if from is some(root) {
+    [root]
+  } else {
+    free_tips + [trunk] + @fig.roots.living()
+  }
+
+  find_route(starts.filter(root => @fig.roots.is_living(root)), goal, @fig.roots, @land)
+}
+
+// Returns false if the move isn't possible. Moves are read from storage, so it takes any numbers.
+pub fn Game.play(edit self, move: Move) -> Bool {
+  claim result or identical(self, old self)
+
+  // Only a season's passing can add sugar.
+  claim move == :pass_season or @fig.sugar <= old @fig.sugar
+
+  if @is_over() or not @has_subject(move) { return false }
+  match move {
+    :nudge(root, goal) => {
+      route = @route(root, goal) else return false
+      @fig.rest(tip => tip.root == root)
+      @fig.guide(root, route.course)
+    }
+    :reach(goal) => {
+      route = @route(none, goal) else return false
+      @fig.guide(route.root, route.course)
+    }
+    :call_off(goal) => @fig.rest(tip => tip.course.last() == goal)
+    :thicken(root) => return @fig.thicken(root)
+    :abandon(root) => @fig.cut(root)
+    :rest(root) => @fig.rest(tip => tip.root == root)
+    :rest_unguided => @fig.rest(tip => not tip.is_guided())
+    :pass_season => @history.push(@fig.live_season(@land, @weather()))
+  }
+
+  true
+}
+
+// Whether there's a root or a tip for the move to act on.
+pub fn Game.has_subject(self, move: Move) -> Bool {
+  (roots, tips) = (@fig.roots, @fig.tips)
+  match move {
+    :nudge(root, _) => roots.is_living(root)
+    :call_off(goal) => tips.any(tip => tip.course.last() == goal)
+    :thicken(root) => roots.is_living(root) and not roots.bottleneck(root).is_empty()
+    :abandon(root) => roots.is_living(root) and root != trunk
+    :rest(root) => tips.any(tip => tip.root == root)
+    :rest_unguided => tips.any(tip => not tip.is_guided())
+    :reach(_) | :pass_season => true
+  }
+}

@@ -1,0 +1,44 @@
+import ./karst { carve }
+import ./samples { well }
+
+test "a seedling has three roots with tips, and sugar to start on" {
+  game = Game(carve(each(0..5)))
+  expect game.fig.roots.living().size == 3 and game.fig.tips.size == 3 and game.fig.sugar == 14
+}
+
+test "a second nudge turns the tip, and a second reach adds a shoot" {
+  var game = Game(well())
+  expect game.play(:nudge(3, 4)) and game.play(:nudge(3, 5))
+  expect game.fig.tips.map(tip => tip.course) == [[4, 5]]
+  expect game.play(:reach(4))
+  expect game.fig.tips.map(tip => tip.course.size) == [2, 1]
+  expect game.play(:call_off(5)) and not game.play(:call_off(5))
+  expect game.fig.tips.map(tip => tip.course) == [[4]]
+}
+
+test "the trunk can't be abandoned, and a dead root can't be used" {
+  var game = Game(well())
+  expect not game.play(:abandon(trunk))
+  expect game.play(:abandon(3))
+  expect not game.play(each(Move.abandon(3), :thicken(3), :nudge(3, 4), :rest(3)))
+}
+
+test "only living roots count toward the curtain" {
+  var game = Game(well())
+  expect game.play(:reach(7)) and game.play(:pass_season) and game.curtain() == 0
+  expect game.play(:pass_season) and game.curtain() == 1
+  expect game.play(:abandon(3)) and game.curtain() == 0
+}
+
+test "whatever is played, roots keep to the cracks, one to a spot" (moves: List<Move>) {
+  var game = Game(well())
+  for move in moves { _ = game.play(move) }
+  roots = game.fig.roots
+  for at in roots.living() {
+    root = roots.all[at]
+    expect game.land.crack_between(roots.all[root.parent].spot, root.spot) is not none
+    expect roots.ending_at(root.spot) == at
+  }
+
+  expect game.fig.tips.all(tip => roots.is_living(tip.root))
+}
