@@ -8,7 +8,7 @@ pub table Weather | label: Str    | soak: Int | soak_change: Int | pocket: Int |
   storm           | "Storms"      | 100       | -16              | 100         | 0
   mist            | "Cool mists"  | 50        | -6               | 85          | 0
   dry             | "Dry season"  | 14        | 8                | 60          | 2
-  drought         | "Drought"     | 0         | 2                | 15          | 6
+  drought         | "Drought"     | 0         | 3                | 15          | 9
 }
 
 pub const seasons_a_year = 4

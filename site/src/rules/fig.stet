@@ -7,8 +7,8 @@ import ./water { rise }
 
 // A fig with fewer leaves than this has died.
 pub const fewest_leaves = 4
-pub const most_leaves = 60
-const most_new_leaves = 4
+pub const most_leaves = 90
+const most_new_leaves = 12
 
 // What happened in one season.
 pub data Ledger {
@@ -34,7 +34,7 @@ pub type Fig {
 pub fn Fig.new(land: Land) -> Fig {
   var roots = Roots(), tips = List.filled(3, Tip { root: trunk })
   _ = grow(edit tips, edit roots, 100, land, :rain)
-  Fig { roots, tips, sugar: 14, leaves: 8 }
+  Fig { roots, tips, sugar: 14, leaves: 12 }
 }
 
 pub fn Fig.is_alive(self) -> Bool { @leaves >= fewest_leaves }
@@ -67,12 +67,12 @@ pub fn Fig.live_season(edit self, land: Land, weather: Weather) -> Ledger {
   Ledger { water, thirst, made, upkeep, growth, starved, leaf_change }
 }
 
-// Each spare unit of water opens a leaf, and every two that are missing drop one.
+// Each spare unit of water opens a leaf, and every three that are missing drop one.
 fn leaves_after(leaves: Int, spare_water: Int) -> Int {
   change = if spare_water >= 0 {
     min(spare_water, most_new_leaves)
   } else {
-    spare_water.floor_div(2)
+    spare_water.floor_div(3)
   }
 
   (leaves + change).clamp(0, most_leaves)

@@ -5,26 +5,28 @@ fn fig_in_well(last_root: Size, sugar: Size, leaves: Size = 8) -> Fig {
 }
 
 test "a season of storms, worked by hand" {
-  // The four spots in the soil supply 3,000, 2,709, 2,311 and 1,901 drops.
-  var fig = fig_in_well(3, 5)
+  // The four spots in the soil supply 5,000, 4,242, 3,652 and 3,031 drops.
+  var fig = fig_in_well(3, 1)
   fig.guide(3, [4, 5])
   ledger = fig.live_season(well(), :storm)
   expect ledger
-    == Ledger { water: 9, thirst: 8, made: 8, upkeep: 1, growth: 12, starved: 0, leaf_change: 1 }
-  expect fig.sugar == 0 and fig.leaves == 9 and fig.roots.living() == [1, 2, 3, 4, 5]
+    == Ledger { water: 15, thirst: 8, made: 8, upkeep: 1, growth: 8, starved: 0, leaf_change: 7 }
+  expect fig.sugar == 0 and fig.leaves == 15 and fig.roots.living() == [1, 2, 3, 4, 5]
 }
 
 test "upkeep comes before growth" {
-  var fig = fig_in_well(3, 7, leaves: 20)
+  var fig = fig_in_well(3, 5, leaves: 20)
   fig.guide(3, [4])
   ledger = fig.live_season(well(), :drought)
   expect ledger
-    == Ledger { water: 0, thirst: 26, made: 0, upkeep: 1, growth: 0, starved: 0, leaf_change: -13 }
-  expect fig.sugar == 6
+    == Ledger { water: 0, thirst: 29, made: 0, upkeep: 1, growth: 0, starved: 0, leaf_change: -10 }
+  expect fig.sugar == 4
 }
 
 test "when upkeep can't be paid, the idlest roots starve, and no more than need to" {
-  var fig = fig_in_well(6, 1)
+  // Five threads and a rope need eight sixths of a unit, and the fig is left with one unit.
+  var fig = fig_in_well(6, 4)
+  expect fig.thicken(3) and fig.thicken(3)
   fig.guide(6, [7])
   ledger = fig.live_season(well(), :drought)
   expect ledger.starved == 2 and ledger.upkeep == 1 and fig.sugar == 0
@@ -45,7 +47,7 @@ test "thickening is paid in full, or not done at all" {
   expect fig.roots.all[1..].map(root => root.girth) == [:thread, :thread, :rope, :rope, :cord]
 }
 
-test "leaves open four at most, and fall by half of what's missing" {
-  expect [9, 3, 0, -1, -4, -99].map(spare => leaves_after(10, spare)) == [14, 13, 10, 9, 8, 0]
-  expect leaves_after(59, 9) == 60
+test "leaves open twelve at most, and fall by a third of what's missing" {
+  expect [99, 3, 0, -1, -4, -99].map(spare => leaves_after(10, spare)) == [22, 13, 10, 9, 8, 0]
+  expect leaves_after(89, 9) == 90
 }

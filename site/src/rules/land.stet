@@ -4,12 +4,12 @@ import ./calendar { Weather }
 // `yield` is how many drops a root drinks here for each point of dampness, and `toll` is the sugar
 // that it takes to grow here.
 pub table Ground | label: Str        | yield: Size | toll: Size {
-  soil           | "soil"            | 30          | 2
-  rock           | "limestone"       | 2           | 7
-  pocket         | "a rain pocket"   | 90          | 7
-  roof           | "the cave's roof" | 0           | 5
-  air            | "the cave's air"  | 0           | 6
-  pool           | "the cenote"      | 140         | 6
+  soil           | "soil"            | 50          | 2
+  rock           | "limestone"       | 2           | 5
+  pocket         | "a rain pocket"   | 140         | 5
+  roof           | "the cave's roof" | 0           | 3
+  air            | "the cave's air"  | 0           | 5
+  pool           | "the cenote"      | 400         | 5
 }
 
 pub type Dampness = Int where 0 <= it <= 100

@@ -4,7 +4,7 @@ test "rain wets the top of the soil most, and the dry season leaves the bottom d
   (top, bottom) =
     (Spot { x: 0.0, y: 0.0, ground: :soil }, Spot { x: 0.0, y: 0.0, ground: :soil, layer: 2 })
   expect Weather.all.map(weather => top.dampness(weather)) == [80, 100, 50, 14, 0]
-  expect Weather.all.map(weather => bottom.dampness(weather)) == [48, 68, 38, 30, 4]
+  expect Weather.all.map(weather => bottom.dampness(weather)) == [48, 68, 38, 30, 6]
 }
 
 test "the cenote and its seep outlast any weather" (weather: Weather) {
@@ -16,7 +16,7 @@ test "a crack runs both ways, and the ground at each end has its toll" {
   expect well().crack_between(3, 4) == Crack { to: 4, length: 50 }
   expect well().crack_between(4, 3) == Crack { to: 3, length: 50 }
   expect well().crack_between(0, 4) is none
-  expect well().toll(4) == 7 and well().toll(3) == 2
+  expect well().toll(4) == 5 and well().toll(3) == 2
 }
 
 test "a spread counts cracks from the nearest start, and stops at its limit" {

@@ -1,13 +1,13 @@
 // The branching network of roots. Each Root is one stretch, which fills one crack.
 import ./land { Crack, Land, trunk_spot }
 
-// `bore` is how easily water passes, `upkeep` is in quarters of a unit of sugar each season, and
+// `bore` is how easily water passes, `upkeep` is in sixths of a unit of sugar each season, and
 // `price` is the sugar that it takes to thicken one stretch to this girth.
 pub table Girth | bore: Int | upkeep: Size | price: Size {
   thread        | 2         | 1            | 0
-  cord          | 8         | 2            | 1
-  rope          | 28        | 3            | 2
-  pillar        | 100       | 5            | 4
+  cord          | 10        | 2            | 1
+  rope          | 40        | 3            | 2
+  pillar        | 160       | 5            | 4
 }
 
 pub table thicker(girth: Girth) -> Girth {
@@ -100,7 +100,7 @@ pub fn Roots.bottleneck(self, from: Size) -> List<Size> {
 pub fn Roots.upkeep(self) -> Int {
   claim result >= 0
 
-  @all[1..].sum(root => if root.is_living { Int(root.girth.upkeep) } else { 0 }).ceil_div(4)
+  @all[1..].sum(root => if root.is_living { Int(root.girth.upkeep) } else { 0 }).ceil_div(6)
 }
 
 // The sugar that it took to grow every root there has been.

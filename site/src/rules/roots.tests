@@ -16,10 +16,10 @@ test "a cut spares younger roots on other branches" {
   expect roots.living() == [2, 3, 4, 5, 6, 7]
 }
 
-test "upkeep is a quarter for each living thread, rounded up" {
-  expect [0, 1, 4, 5].map(last => well_roots(last).upkeep()) == [0, 1, 1, 2]
-  var roots = well_roots(5)
-  roots.cut(5)
+test "upkeep is a sixth for each living thread, rounded up" {
+  expect [0, 1, 6, 7].map(last => well_roots(last).upkeep()) == [0, 1, 1, 2]
+  var roots = well_roots(7)
+  roots.cut(7)
   expect roots.upkeep() == 1
   roots.thicken(3)
   expect roots.upkeep() == 2

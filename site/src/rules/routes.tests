@@ -1,7 +1,7 @@
 import ./samples { well, well_roots }
 
 test "a route lists the spots to grow through, and what they'll cost" {
-  expect find_route([0], 5, Roots(), well()) == Route { root: 0, course: [3, 4, 5], cost: 14 }
+  expect find_route([0], 5, Roots(), well()) == Route { root: 0, course: [3, 4, 5], cost: 10 }
 }
 
 test "it never runs through a living root, or ends on one" {

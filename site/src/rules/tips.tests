@@ -23,9 +23,9 @@ test "it passes over a crack that's already filled" {
 
 test "a guided tip follows its course two cracks a season, as far as the sugar goes" {
   diver = Tip { root: 0, course: [3, 4, 5] }
-  expect season([diver], 0, 99, :rain) == ([3, 4], 9)
-  expect season([diver], 0, 9, :rain) == ([3, 4], 9)
-  expect season([diver], 0, 8, :rain) == ([3], 2)
+  expect season([diver], 0, 99, :rain) == ([3, 4], 7)
+  expect season([diver], 0, 7, :rain) == ([3, 4], 7)
+  expect season([diver], 0, 6, :rain) == ([3], 2)
   expect season([diver], 0, 1, :rain) == ([], 0)
 }
 
@@ -39,12 +39,12 @@ test "guided tips are fed first" {
 
 test "tips that share a course pay for it once, and become one" {
   var roots = Roots(), tips = List.filled(2, Tip { root: 0, course: [3, 4] })
-  expect grow(edit tips, edit roots, 99, well(), :rain) == 9
+  expect grow(edit tips, edit roots, 99, well(), :rain) == 7
   expect tips == [Tip { root: 2 }]
 }
 
 test "a tip at a dead end stops being a tip" {
   var roots = well_roots(6), tips: List<Tip> = [Tip { root: 6 }]
-  expect grow(edit tips, edit roots, 99, well(), :rain) == 6
+  expect grow(edit tips, edit roots, 99, well(), :rain) == 5
   expect tips.is_empty()
 }

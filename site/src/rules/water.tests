@@ -4,23 +4,23 @@ import ./land { Crack }
 import ./samples { well, well_roots }
 
 test "one thread in wet topsoil, worked by hand" {
-  // Each spot offers 3,000 drops. The thread's capacity is 28,000, so it passes 28/31 of its own.
+  // Each spot offers 5,000 drops. The thread's capacity is 28,000, so it passes 28/33 of its own.
   flow = rise(well_roots(1), well(), :storm)
-  expect flow.supplied == [3000, 2709] and flow.carried == [5709, 2709]
-  expect flow.water() == 5
+  expect flow.supplied == [5000, 4242] and flow.carried == [9242, 4242]
+  expect flow.water() == 9
 }
 
 test "a longer stretch passes less, and a thicker one more" {
   var roots = Roots()
   _ = roots.extend(trunk, Crack { to: 1, length: 200 })
-  expect rise(roots, well(), :storm).supplied[1] == 2100
+  expect rise(roots, well(), :storm).supplied[1] == 2916
   roots.thicken(1)
-  expect rise(roots, well(), :storm).supplied[1] == 2709
+  expect rise(roots, well(), :storm).supplied[1] == 4375
 }
 
 test "a root in the pool gives nothing once the way to it is cut" {
   var roots = well_roots(7)
-  expect rise(roots, well(), :drought).water() == 4
+  expect rise(roots, well(), :drought).water() == 5
   roots.cut(4)
   flow = rise(roots, well(), :drought)
   expect flow.carried[4..] == [0, 0, 0, 0]
