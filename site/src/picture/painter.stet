@@ -1,0 +1,60 @@
+// Puts the picture together. What seldom changes is kept on canvases of its own, so that most
+// frames paint only the few things that move.
+import browser
+import ../rules/game { Game }
+import ./brush { Pen }
+import ./camera { Camera }
+import ./cave { paint_cave, paint_cave_life }
+import ./ground { paint_ground }
+import ./sky { paint_rain, paint_sky }
+
+pub type Painter { screen: Pen, scenery: Pen, still: Pen }
+
+pub fn Painter.of(canvas: HTMLCanvasElement) -> Painter? {
+  Painter {
+    screen: try canvas.get_context("2d"),
+    scenery: try document.create_element("canvas").get_context("2d"),
+    still: try document.create_element("canvas").get_context("2d"),
+  }
+}
+
+// Gives each canvas a pixel for each of the screen's. Returns true if that wiped the picture.
+pub fn Painter.fit(self) -> Bool {
+  canvas = @screen.canvas
+  sharpness = min(window.device_pixel_ratio, 2.0)
+  width = (F64(canvas.client_width) * sharpness).to_int_clamped(1, 8192)
+  height = (F64(canvas.client_height) * sharpness).to_int_clamped(1, 8192)
+  if canvas.width == width and canvas.height == height { return false }
+
+  camera = Camera(F64(width), F64(height))
+  for pen in [@screen, @scenery, @still] {
+    pen.canvas.width = width
+    pen.canvas.height = height
+    pen.translate(camera.origin.x, camera.origin.y)
+    pen.scale(camera.scale, camera.scale)
+    pen.line_cap = :round
+    pen.line_join = :round
+  }
+
+  paint_ground(@scenery)
+  paint_cave(@scenery)
+  true
+}
+
+pub fn Painter.paint_still(self, game: Game) {
+  paint_sky(@still, game.weather())
+  lay_over(@still, @scenery)
+}
+
+pub fn Painter.paint_frame(self, game: Game, seconds: F64) {
+  lay_over(@screen, @still)
+  paint_rain(@screen, game.weather(), seconds)
+  paint_cave_life(@screen, seconds)
+}
+
+fn lay_over(pen: Pen, layer: Pen) {
+  pen.save()
+  pen.reset_transform()
+  pen.draw_image(layer.canvas, 0, 0)
+  pen.restore()
+}
