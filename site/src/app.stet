@@ -1,15 +1,16 @@
 import browser
 import ./picture/painter { Painter }
+import ./picture/scene { Scene }
 import ./rules/game { Game }
 import ./rules/karst { carve }
 
 var game = Game(carve(2))
 
 fn animate(canvas: HTMLCanvasElement) {
-  painter = Painter.of(canvas) else return
+  var painter = Painter.of(canvas) else return
   loop {
     now = await Window.next_frame()
-    if painter.fit() { painter.paint_still(@game) }
+    if painter.fit() { painter.paint_still(Scene { before: @game, game: @game }) }
     painter.paint_frame(@game, now / 1000.0)
   }
 }

@@ -96,3 +96,24 @@ pub fn stratum(bottom: F64, edge: fn(F64) -> F64) -> List<Point> {
 pub fn bumps(x: F64) -> F64 {
   0.55 * x.sin() + 0.3 * (2.7 * x + 1.0).sin() + 0.15 * (6.3 * x + 2.0).sin()
 }
+
+// A line with round ends, whose width changes along its length.
+pub fn ribbon(pen: Pen, path: [Point], first_width: F64, last_width: F64, color: Str) {
+  last = path.size - 1
+  var left = List<Point>(), right = List<Point>()
+  for at, center in path {
+    heading = (path[min(at + 1, last)] - path[max(at - 1, 0)]).normalize_or_zero()
+    side = heading.perpendicular() * (mix(first_width, last_width, F64(at) / F64(last)) / 2.0)
+    left.push(center - side)
+    right.push(center + side)
+  }
+
+  outline(pen, left + right.reversed())
+  for (end, width) in [(path[0], first_width), (path[last], last_width)] {
+    pen.move_to(end.x, end.y)
+    pen.arc(end.x, end.y, width / 2.0, 0, tau)
+  }
+
+  pen.fill_style = color
+  pen.fill()
+}

@@ -2,13 +2,25 @@
 // frames paint only the few things that move.
 import browser
 import ../rules/game { Game }
+import ../rules/water { Flow, rise }
 import ./brush { Pen }
 import ./camera { Camera }
 import ./cave { paint_cave, paint_cave_life }
+import ./cracks { paint_cracks }
+import ./crown { paint_crown }
 import ./ground { paint_ground }
+import ./rootwork { paint_roots, paint_water }
+import ./scene { Scene }
 import ./sky { paint_rain, paint_sky }
+import ./strands { Strand, strands_of }
 
-pub type Painter { screen: Pen, scenery: Pen, still: Pen }
+pub type Painter {
+  screen: Pen,
+  scenery: Pen,
+  still: Pen,
+  strands: List<Strand> = [],
+  flow: Flow = Flow { pull: [], supplied: [], carried: [] },
+}
 
 pub fn Painter.of(canvas: HTMLCanvasElement) -> Painter? {
   Painter {
@@ -41,15 +53,28 @@ pub fn Painter.fit(self) -> Bool {
   true
 }
 
-pub fn Painter.paint_still(self, game: Game) {
+pub fn Painter.paint_still(edit self, scene: Scene) {
+  game = scene.game
+  @strands = strands_of(game)
+  @flow = rise(game.fig.roots, game.land, game.weather())
+
+  if scene.progress < 1.0 { paint_sky(@still, scene.before.weather()) }
+  @still.global_alpha = scene.progress
   paint_sky(@still, game.weather())
+  @still.global_alpha = 1
+
   lay_over(@still, @scenery)
+  paint_cracks(@still, scene)
+  paint_roots(@still, scene, @strands)
+  paint_crown(@still, scene)
 }
 
+// `game` is the one that was last given to paint_still.
 pub fn Painter.paint_frame(self, game: Game, seconds: F64) {
   lay_over(@screen, @still)
   paint_rain(@screen, game.weather(), seconds)
   paint_cave_life(@screen, seconds)
+  paint_water(@screen, game, @strands, @flow, seconds)
 }
 
 fn lay_over(pen: Pen, layer: Pen) {

@@ -2,7 +2,6 @@
 // the long root is enough alone. They see no more of the rock than a person does.
 import ./game { Game, Move }
 import ./karst { carve }
-import ./land { Ground }
 import ./routes { known_spots }
 
 pub type Player = idle | shallow | hasty | patient
