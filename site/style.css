@@ -2,6 +2,83 @@
 
 @palette { color: #4fd6c4 }
 
-body { margin: 0; background: #0d1517 }
-.game { height: 100dvh }
+:root {
+  --font-heading: "Iowan Old Style", "Palatino Linotype", Palatino, Georgia, serif;
+  --night: #0f181a;
+  --slab: #182528;
+  --rule: #2a3b3e;
+  --bone: #f0e6d2;
+  --faded: #a6b3ae;
+  --water: #7cc9f2;
+  --leaf: #9fdc7c;
+  --sugar: #f6c85f;
+  --scorch: #ff8f66;
+}
+
+body { margin: 0; background: var(--night) }
+
+.game {
+  display: grid;
+  grid-template: 100dvh / minmax(0, 1fr) 23rem;
+  color: var(--bone);
+  font-variant-numeric: tabular-nums;
+}
+
 canvas { display: block; width: 100%; height: 100% }
+
+.panel {
+  display: flex;
+  flex-direction: column;
+  gap: 1.1rem;
+  padding: 1.1rem 1.25rem 0;
+  overflow-y: auto;
+  border-left: 1px solid var(--rule);
+}
+
+.panel :is(h1, h2, h3, p, dl, dd, ol) { margin: 0 }
+.panel h1 { flex: 1; font-size: 1.25rem; font-style: italic; font-weight: 400; color: var(--sugar) }
+.panel h2 { font-size: 1.4rem; font-weight: 500 }
+.panel h3 { font: 600 0.9rem var(--font-sans) }
+.panel > header { display: flex; align-items: center }
+.panel > section { display: grid; gap: 0.55rem }
+
+.panel > footer {
+  position: sticky;
+  bottom: 0;
+  display: flex;
+  gap: 0.5rem;
+  margin-top: auto;
+  padding: 0.6rem 0 1.1rem;
+  background: var(--night);
+}
+
+.panel > footer button { min-height: 2.75rem }
+.panel > footer .primary { flex: 1 }
+
+/* The calendar. A season's bar is as tall as its rain. */
+.almanac p { color: var(--faded); font-size: 0.875rem }
+.almanac ol { display: flex; align-items: end; gap: 3px; height: 1.6rem; padding: 0; list-style: none }
+.almanac li { flex: 1; margin: 0; border-radius: 2px }
+.almanac li:nth-child(4n):not(:last-child) { margin-right: 5px }
+.almanac .past { opacity: 0.25 }
+.almanac .now { outline: 2px solid var(--bone); outline-offset: 1px }
+.weather-storm { height: 100%; background: #4b9fdd }
+.weather-rain { height: 82%; background: #62bcd4 }
+.weather-mist { height: 62%; background: #96c4b6 }
+.weather-dry { height: 42%; background: #dcbd72 }
+.weather-drought { height: 28%; background: #f0643c }
+
+.gauges { display: grid; grid-template-columns: repeat(3, 1fr); gap: 0.5rem }
+.gauges > div { padding: 0.6rem 0.65rem; border-radius: 0.6rem; background: var(--slab) }
+.gauges dt { display: flex; align-items: center; gap: 0.3rem; font-size: 0.8rem; color: inherit }
+.gauges dd { font-size: 1.75rem; font-weight: 600; line-height: 1.2 }
+.gauges dd + dd { font-size: 0.78rem; font-weight: 400; color: var(--faded); white-space: nowrap }
+.gauges dd.short { color: var(--scorch) }
+.water { color: var(--water) }
+.leaves { color: var(--leaf) }
+.sugar { color: var(--sugar) }
+
+.budget dl { display: grid; grid-template-columns: 1fr; gap: 0.2rem; font-size: 0.875rem }
+.budget dl > div { display: flex; justify-content: space-between }
+.budget dt { color: var(--faded); font-weight: 400 }
+.budget dl > :last-child { padding-top: 0.3rem; border-top: 1px solid var(--rule); color: var(--sugar) }

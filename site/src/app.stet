@@ -1,27 +1,27 @@
-import browser
-import ./picture/painter { Painter }
-import ./picture/scene { Scene }
-import ./rules/game { Game }
-import ./rules/karst { carve }
-
-var game = Game(carve(2))
-
-fn animate(canvas: HTMLCanvasElement) {
-  var painter = Painter.of(canvas) else return
-  loop {
-    now = await Window.next_frame()
-    if painter.fit() { painter.paint_still(Scene { before: @game, game: @game }) }
-    painter.paint_frame(@game, now / 1000.0)
-  }
-}
+import icons { Icon }
+import widgets/tooltips
+import ./play
+import ./views/accounts { Budget, Gauges }
+import ./views/almanac { Almanac }
+import ./views/stage { Stage }
 
 view Page() {
   <main class="game dark">
-    <canvas
-      width="0"
-      role="img"
-      aria-label="The ground under the fig"
-      on.mount={await animate(element)}
-    ></canvas>
+    <Stage/>
+    <div class="panel">
+      <header><h1>"Roots to the Cenote"</h1></header>
+      <Almanac season={play.game.season()}/>
+      if play.next is some(next) and next.history.last() is some(ledger) {
+        <Gauges game={play.game} ledger={ledger}/>
+        <Budget ledger={ledger} sugar_left={next.fig.sugar}/>
+        <footer>
+          <button disabled={not play.can_undo} on.click={play.undo()}>
+            <Icon name={icons.undo_2}/>"Undo"
+          </button>
+          <button class="primary" on.click={play.pass_season()}>"Let the season pass"</button>
+        </footer>
+      }
+    </div>
+    <tooltips.Tooltips/>
   </main>
 }

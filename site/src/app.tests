@@ -1,11 +1,62 @@
 import test_tabs { css, open_tab, wait }
+import ./steps { budget, color_at, gauges, open_game, pass_season }
 
-test "the picture has red soil above a turquoise pool" with test_tabs {
-  tab = open_tab("/")
-  tab.resize(1000, 1000)
-  wait(100ms)
-  (soil, pool) =
-    (tab.color_at(css("canvas"), 300.0, 300.0), tab.color_at(css("canvas"), 500.0, 930.0))
+with test_tabs
+
+test "the picture has red soil above a turquoise pool" {
+  tab = open_game()
+  (soil, pool) = (color_at(tab, -390.0, 300.0), color_at(tab, 0.0, 930.0))
   expect soil.r > soil.g and soil.g > soil.b
   expect pool.g > pool.r + 50 and pool.b > pool.r + 50
+}
+
+test "the first season's forecast adds up, and comes true" {
+  // The trunk drinks 4 units and the three threads about 9.6. Each tip grows 2 sugar into the soil.
+  tab = open_game()
+  expect tab.is_visible("Year 1 · First rains")
+  expect tab.is_visible("A 1-season drought begins in 7 seasons.")
+  expect gauges(tab) == ["13", "12 needed", "12", "1 will open", "14", "in store"]
+  expect budget(tab) == ["+12", "−1", "−6", "19"]
+  pass_season(tab)
+  expect tab.is_visible("Year 1 · Storms")
+  expect gauges(tab)[2] == "13" and gauges(tab)[4] == "19"
+}
+
+test "a double click passes one season" {
+  tab = open_game()
+  tab.double_click("Let the season pass")
+  wait(1s)
+  expect tab.is_visible("Year 1 · Storms")
+}
+
+test "the game is still there after a reload, but a season can't be undone" {
+  tab = open_game()
+  pass_season(tab)
+  tab.reload()
+  expect tab.is_visible("Year 1 · Storms") and tab.is_disabled("Undo")
+}
+
+test "two tabs that act together change the same game" {
+  first = open_game(moves: [:thicken(1), :thicken(2)])
+  second = open_tab("/")
+  second.set_frame_rate(4)
+  first.click("Undo")
+  second.click("Undo")
+  wait(500ms)
+  expect gauges(first)[4] == "14" and gauges(second)[4] == "14"
+}
+
+test "a save that's damaged or impossible starts a fresh tree" {
+  tab = open_game(moves: [:abandon(0), :nudge(900, 2), :reach(9000), :thicken(77)])
+  expect gauges(tab)[4] == "14"
+  tab.store(:local, "game", "\{not json")
+  tab.reload()
+  expect gauges(tab)[4] == "14"
+}
+
+test "the game goes on when it can't be saved" {
+  tab = open_game()
+  tab.set_storage_full(true)
+  pass_season(tab)
+  expect tab.is_visible("Year 1 · Storms")
 }

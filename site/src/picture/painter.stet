@@ -56,7 +56,7 @@ pub fn Painter.fit(self) -> Bool {
 pub fn Painter.paint_still(edit self, scene: Scene) {
   game = scene.game
   @strands = strands_of(game)
-  @flow = rise(game.fig.roots, game.land, game.weather())
+  @flow = game.flow()
 
   if scene.progress < 1.0 { paint_sky(@still, scene.before.weather()) }
   @still.global_alpha = scene.progress
@@ -69,12 +69,12 @@ pub fn Painter.paint_still(edit self, scene: Scene) {
   paint_crown(@still, scene)
 }
 
-// `game` is the one that was last given to paint_still.
-pub fn Painter.paint_frame(self, game: Game, seconds: F64) {
+// `scene` is the one that was last given to paint_still.
+pub fn Painter.paint_frame(self, scene: Scene, seconds: F64) {
   lay_over(@screen, @still)
-  paint_rain(@screen, game.weather(), seconds)
+  paint_rain(@screen, scene.game.weather(), seconds)
   paint_cave_life(@screen, seconds)
-  paint_water(@screen, game, @strands, @flow, seconds)
+  paint_water(@screen, scene, @strands, @flow, seconds)
 }
 
 fn lay_over(pen: Pen, layer: Pen) {

@@ -91,9 +91,10 @@ fn paint_hairs(pen: Pen, strand: Strand, ground: Ground, seed: Int, grown: F64) 
 }
 
 // Beads of water climb each root that carries any. More water makes more and larger beads.
-pub fn paint_water(pen: Pen, game: Game, strands: [Strand], flow: Flow, seconds: F64) {
+pub fn paint_water(pen: Pen, scene: Scene, strands: [Strand], flow: Flow, seconds: F64) {
+  game = scene.game
   for at, drops in flow.carried {
-    if at == trunk or drops < 50 { continue }
+    if at == trunk or drops < 50 or grown_share(scene, at) < 1.0 { continue }
     strength = (F64(drops) / F64(drops_a_unit)).sqrt()
     beads = strength.ceil().to_int_clamped(1, 4)
     for bead in 0..beads {

@@ -8,3 +8,8 @@ pub data Scene { before: Game, game: Game, progress: F64 = 1.0 }
 pub fn Scene.blend(self, measure: fn(Game) -> F64) -> F64 {
   mix(measure(@before), measure(@game), @progress)
 }
+
+// A game on other land has nothing to grow out of, so it appears at once.
+pub fn Scene.moving_to(self, game: Game) -> Scene {
+  Scene { before: if @game.land == game.land { @game } else { game }, game, progress: 0.0 }
+}

@@ -1,9 +1,11 @@
 // A whole game: the moves that a player can make, and how it ends.
+import json { Json }
 import ./calendar { Weather, season_count, weather_in }
 import ./fig { Fig, Ledger }
 import ./land { Land }
 import ./roots { trunk }
 import ./routes { Route, find_route }
+import ./water { Flow, rise }
 
 // A `root` is a position among the fig's roots, and a `goal` is one among the land's spots.
 pub type Move =
@@ -16,6 +18,8 @@ pub type Move =
   | rest_unguided
   | pass_season
 
+pub Move is Json
+
 // `history` has a ledger for each season that has passed.
 pub data Game { land: Frozen<Land>, fig: Fig, history: List<Ledger> = [] }
 
@@ -26,6 +30,8 @@ pub fn Game.season(self) -> Size { @history.size }
 pub fn Game.weather(self) -> Weather { weather_in(@season()) }
 
 pub fn Game.is_over(self) -> Bool { not @fig.is_alive() or @season() >= season_count }
+
+pub fn Game.flow(self) -> Flow { rise(@fig.roots, @land, @weather()) }
 
 // How many living roots hang in the pool.
 pub fn Game.curtain(self) -> Int {
@@ -71,6 +77,12 @@ pub fn Game.play(edit self, move: Move) -> Bool {
   }
 
   true
+}
+
+// The game as a move would leave it, or none if the move isn't possible.
+pub fn Game.after(self, move: Move) -> Game? {
+  var next = self
+  if next.play(move) { next } else { none }
 }
 
 // Whether there's a root or a tip for the move to act on.

@@ -1,0 +1,42 @@
+// Where the game is in its six years, and when the droughts come.
+import ../rules/calendar {
+  drought_length, forecast, season_count, seasons_until_drought, weather_in, year_of,
+}
+
+fn outlook(season: Size) -> Text {
+  wait = seasons_until_drought(season) else return "The droughts are over."
+  length = drought_length(season + wait)
+  match wait {
+    0 if length == 1 => "The drought breaks after this season."
+    0 => "The drought has {length} seasons to run."
+    1 => "A {length}-season drought begins next season."
+    else => "A {length}-season drought begins in {wait} seasons."
+  }
+}
+
+pub view Almanac(season: Size) {
+  <section class="almanac">
+    <h2>
+      if season < season_count {
+        "Year {year_of(season)} · {weather_in(season).label}"
+      } else {
+        "The rains return"
+      }
+    </h2>
+    <ol aria-hidden="true">
+      for at, weather in forecast key at {
+        <li
+          class="weather-{weather.name}"
+          class.past={at < season}
+          class.now={at == season}
+          data-tip="Year {year_of(at)}: {weather.label}"
+        ></li>
+      }
+    </ol>
+    <p>{outlook(season)}</p>
+  </section>
+}
+
+expect outlook(13) == "A 2-season drought begins next season."
+expect outlook(20) == "The drought has 4 seasons to run."
+expect outlook(7) == "The drought breaks after this season."
