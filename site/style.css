@@ -20,11 +20,14 @@ body { margin: 0; background: var(--night) }
 .game {
   display: grid;
   grid-template: 100dvh / minmax(0, 1fr) 23rem;
+  background: var(--night);
   color: var(--bone);
   font-variant-numeric: tabular-nums;
 }
 
-canvas { display: block; width: 100%; height: 100% }
+canvas { display: block; width: 100%; height: 100%; touch-action: pinch-zoom }
+canvas.aiming { cursor: pointer }
+.toasts { --toasts-inset: 1rem auto auto 1rem }
 
 .panel {
   display: flex;
@@ -37,7 +40,7 @@ canvas { display: block; width: 100%; height: 100% }
 
 .panel :is(h1, h2, h3, p, dl, dd, ol) { margin: 0 }
 .panel h1 { flex: 1; font-size: 1.25rem; font-style: italic; font-weight: 400; color: var(--sugar) }
-.panel h2 { font-size: 1.4rem; font-weight: 500 }
+.panel h2 { font: 500 1.5rem var(--font-heading) }
 .panel h3 { font: 600 0.9rem var(--font-sans) }
 .panel > header { display: flex; align-items: center }
 .panel > section { display: grid; gap: 0.55rem }
@@ -80,5 +83,5 @@ canvas { display: block; width: 100%; height: 100% }
 
 .budget dl { display: grid; grid-template-columns: 1fr; gap: 0.2rem; font-size: 0.875rem }
 .budget dl > div { display: flex; justify-content: space-between }
-.budget dt { color: var(--faded); font-weight: 400 }
+.budget dt { color: var(--faded); font: inherit }
 .budget dl > :last-child { padding-top: 0.3rem; border-top: 1px solid var(--rule); color: var(--sugar) }

@@ -1,4 +1,5 @@
 import icons { Icon }
+import widgets/toasts
 import widgets/tooltips
 import ./play
 import ./views/accounts { Budget, Gauges }
@@ -22,6 +23,7 @@ view Page() {
         </footer>
       }
     </div>
+    <toasts.ToastList/>
     <tooltips.Tooltips/>
   </main>
 }

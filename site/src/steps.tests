@@ -35,3 +35,29 @@ pub fn budget(tab: BrowserTab) -> List<Text> { tab.texts(css(".budget dd")) }
 pub fn color_at(tab: BrowserTab, x: F64, y: F64) -> TestColor {
   tab.color_at(css("canvas"), x + 400.0, y)
 }
+
+pub fn point_at(tab: BrowserTab, spot: Size) {
+  tab.point_at(css("canvas"), land.spots[spot].x + 400.0, land.spots[spot].y)
+}
+
+pub fn click_spot(tab: BrowserTab, spot: Size) { drag(tab, spot, spot) }
+
+pub fn drag(tab: BrowserTab, from: Size, to: Size) {
+  point_at(tab, from)
+  tab.pointer_down()
+  point_at(tab, to)
+  tab.pointer_up()
+}
+
+pub fn saved_moves(tab: BrowserTab) -> List<Move> {
+  json.decode<Record>(tab.stored(:local, "game") else return []).moves
+}
+
+// The seedling's left and right roots, and some spots in the top layer of soil. Spots are numbered
+// from left to right.
+pub const left_root = 1
+pub const right_root = 2
+pub const left_tip = 6
+pub const right_tip = 7
+pub const far_left = 3
+pub const far_right = 10

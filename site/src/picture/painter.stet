@@ -9,6 +9,7 @@ import ./cave { paint_cave, paint_cave_life }
 import ./cracks { paint_cracks }
 import ./crown { paint_crown }
 import ./ground { paint_ground }
+import ./marks { Marks, paint_marks }
 import ./rootwork { paint_roots, paint_water }
 import ./scene { Scene }
 import ./sky { paint_rain, paint_sky }
@@ -70,11 +71,16 @@ pub fn Painter.paint_still(edit self, scene: Scene) {
 }
 
 // `scene` is the one that was last given to paint_still.
-pub fn Painter.paint_frame(self, scene: Scene, seconds: F64) {
+pub fn Painter.paint_frame(self, scene: Scene, marks: Marks, seconds: F64) {
   lay_over(@screen, @still)
   paint_rain(@screen, scene.game.weather(), seconds)
   paint_cave_life(@screen, seconds)
   paint_water(@screen, scene, @strands, @flow, seconds)
+
+  // The marks wait for new roots to catch up with their tips.
+  if scene.progress > 0.5 or scene.before.season() == scene.game.season() {
+    paint_marks(@screen, scene.game, @strands, marks, seconds)
+  }
 }
 
 fn lay_over(pen: Pen, layer: Pen) {

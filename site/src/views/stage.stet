@@ -1,5 +1,7 @@
 // The canvas, and the loop that keeps it up to date.
 import browser
+import ../hand
+import ../picture/marks { Marks }
 import ../picture/painter { Painter }
 import ../picture/scene { Scene }
 import ../play
@@ -28,7 +30,8 @@ fn animate(canvas: HTMLCanvasElement) {
       painter.paint_still(scene)
     }
 
-    painter.paint_frame(scene, if is_calm { 0.0 } else { seconds })
+    marks = Marks { next: play.next, chosen: hand.chosen, aim: hand.aim }
+    painter.paint_frame(scene, marks, if is_calm { 0.0 } else { seconds })
   }
 }
 
@@ -37,6 +40,12 @@ pub view Stage() {
     width="0"
     role="img"
     aria-label="The ground under the fig"
+    class.aiming={hand.aim is not none}
+    on.pointerdown={hand.put_down(event)}
+    on.pointermove={hand.point(event)}
+    on.pointerup={hand.lift(event)}
+    on.pointercancel={hand.withdraw()}
+    on.pointerleave={hand.withdraw()}
     on.mount={await animate(element)}
   ></canvas>
 }

@@ -1,0 +1,54 @@
+// What the pointer is on, and what a click there would do.
+import ./picture/brush { Point }
+import ./picture/strands { strands_of }
+import ./rules/game { Game, Move }
+import ./rules/roots { trunk }
+import ./rules/routes { Route, known_spots }
+import ./rules/tips { guided_pace }
+
+// How far from a spot a click may land.
+const grasp = 36.0
+
+pub type Aim = choose(root: Size) | grow(move: Move, route: Route) | call_off | out_of_reach
+
+// The nearest known spot. A point along a stretch of root counts as the spot where that ends.
+pub fn spot_near(game: Game, place: Point) -> Size? {
+  var nearby = List<(F64, Size)>()
+  for spot in known_spots(game.fig.roots, game.land) {
+    nearby.push((game.land.spots[spot].distance_to(place.x, place.y), spot))
+  }
+
+  strands = strands_of(game)
+  for root in game.fig.roots.living() {
+    nearby.push(((strands[root].at(0.5) - place).length(), game.fig.roots.all[root].spot))
+  }
+
+  (distance, spot) = try nearby.min_by(candidate => candidate.0)
+  if distance <= grasp { spot } else { none }
+}
+
+// Growth starts at the root `from` if that has a way to the spot, and otherwise at the nearest.
+pub fn aim_at(game: Game, spot: Size, from: Size?) -> Aim {
+  if game.fig.roots.ending_at(spot) is some(root) { return :choose(root) }
+  if game.has_subject(:call_off(spot)) { return :call_off }
+  if from is some(root) and game.route(root, spot) is some(route) {
+    return :grow(:nudge(root, spot), route)
+  }
+
+  route = game.route(none, spot) else return :out_of_reach
+  :grow(:reach(spot), route)
+}
+
+pub fn Aim.caption(self) -> Text {
+  match self {
+    :choose(root) => if root == trunk { "Choose the trunk" } else { "Choose this root" }
+    :grow(_, route) => "Grow here: {route.cost} sugar, {route.course.size.ceil_div(guided_pace).with_noun("season", "seasons")}"
+    :call_off => "Call off this nudge"
+    :out_of_reach => "No known crack leads here"
+  }
+}
+
+pub fn describe_spot(game: Game, at: Size) -> Text {
+  spot = game.land.spots[at]
+  "In {spot.ground.label}, {spot.dampness(game.weather())}% damp"
+}

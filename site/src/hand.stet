@@ -1,0 +1,87 @@
+// The player's hand: what it's over, what it has hold of, and the root that it has chosen.
+import widgets/toasts
+import ./aim { Aim, aim_at, spot_near }
+import ./picture/camera { Camera }
+import ./play
+
+data Press { pointer: Int, spot: Size? }
+
+var cursor: Size? = none
+var press: Press? = none
+var last_chosen: Size? = none
+
+// A root can die while it's chosen or held, so each is looked for again in the game as it is now.
+pub live chosen: Size? = if @last_chosen is some(root)
+    and play.game.fig.roots.is_living(root)
+    and not play.game.is_over() {
+  root
+} else {
+  none
+}
+
+live held: Size? = if @press?.spot is some(spot) {
+  play.game.fig.roots.ending_at(spot)
+} else {
+  none
+}
+
+// A nudge starts at the root that's being dragged from, or else at a chosen tip.
+live source: Size? = if @held is not none {
+  @held
+} else {
+  play.game.fig.tips.first_where(tip => tip.root == @chosen)?.root
+}
+
+pub live aim: (Size, Aim)? = if @cursor is some(spot) and not play.game.is_over() {
+  (spot, aim_at(play.game, spot, @source))
+} else {
+  none
+}
+
+pub fn point(event: PointerEvent) {
+  if @press is some(press) and press.pointer != event.id { return }
+  is_inside = 0.0 <= event.x <= event.width and 0.0 <= event.y <= event.height
+  place = Camera(event.width, event.height).land_point(event.x, event.y)
+  @cursor = if is_inside { spot_near(play.game, place) } else { none }
+}
+
+pub fn put_down(event: PointerEvent) {
+  if event.button != 0 { return }
+  @press = none
+  point(event)
+  @press = Press { pointer: event.id, spot: @cursor }
+}
+
+// A click acts on its spot, and a drag from a root nudges it. Any other drag does nothing.
+pub fn lift(event: PointerEvent) {
+  began = @press else return
+  if began.pointer != event.id { return }
+  point(event)
+  if @cursor == began.spot or (@held is not none and @aim is some((_, :grow(_, _)))) { act() }
+  @press = none
+  if event.touch { @cursor = none }
+}
+
+pub fn withdraw() {
+  @press = none
+  @cursor = none
+}
+
+pub fn let_go() {
+  withdraw()
+  @last_chosen = none
+}
+
+// Does what the caption at the cursor says.
+pub fn act() {
+  (spot, intent) = @aim else return let_go()
+  match intent {
+    :choose(root) => @last_chosen = if @chosen == root { none } else { root }
+    :grow(move, _) => {
+      play.make(move)
+      @last_chosen = none
+    }
+    :call_off => play.make(:call_off(spot))
+    :out_of_reach => toasts.show("Feel your way there first. A root senses two cracks ahead.")
+  }
+}

@@ -1,0 +1,52 @@
+import test_tabs { css, wait }
+import ./steps {
+  budget, click_spot, drag, far_left, far_right, land, left_root, left_tip, open_game, point_at,
+  right_root, right_tip, saved_moves,
+}
+
+with test_tabs
+
+test "a click sends the nearest tip there, and a second click calls it off" {
+  tab = open_game()
+  click_spot(tab, far_left)
+  expect saved_moves(tab) == [:reach(far_left)]
+
+  // The guided tip grows two stretches, and the other two tips one each.
+  expect budget(tab)[2] == "−8"
+  click_spot(tab, far_left)
+  expect budget(tab)[2] == "−4"
+  tab.click("Undo")
+  expect budget(tab)[2] == "−8"
+}
+
+test "a drag nudges the root that it began on, even if another is nearer" {
+  tab = open_game()
+  drag(tab, right_tip, far_left)
+  expect saved_moves(tab) == [:nudge(right_root, far_left)]
+}
+
+test "a chosen tip goes where the next click is, and is then let go" {
+  tab = open_game()
+  for spot in [left_tip, far_right, far_left] { click_spot(tab, spot) }
+  expect saved_moves(tab) == [:nudge(left_root, far_right), :reach(far_left)]
+}
+
+test "a drag does nothing if it starts on bare soil, or ends on a root or in the sky" {
+  tab = open_game()
+  drag(tab, far_left, far_right)
+  drag(tab, left_tip, right_tip)
+  point_at(tab, left_tip)
+  tab.pointer_down()
+  tab.point_at(css("canvas"), 100.0, 50.0)
+  tab.pointer_up()
+  expect saved_moves(tab).is_empty()
+  click_spot(tab, far_right)
+  expect saved_moves(tab) == [:reach(far_right)]
+}
+
+test "the pool can't be aimed for until a way to it is known" {
+  tab = open_game()
+  click_spot(tab, land.spots_of(:pool)[8])
+  expect tab.is_visible("Feel your way there first. A root senses two cracks ahead.")
+  expect saved_moves(tab).is_empty()
+}

@@ -1,0 +1,100 @@
+// The marks over the picture that show what's planned, and what a click would do.
+import browser
+import ../aim { Aim, describe_spot }
+import ../rules/game { Game }
+import ./brush { Pen, Point, dot, glow, line, place_of, point, polygon, ring }
+import ./strands { Strand, width_of }
+
+const gold = "#ffd45e"
+const green = "#b5f58a"
+
+pub data Marks { next: Game?, chosen: Size?, aim: (Size, Aim)? }
+
+pub fn paint_marks(pen: Pen, game: Game, strands: [Strand], marks: Marks, seconds: F64) {
+  next = marks.next else return
+  if marks.chosen is some(root) { paint_choice(pen, game, strands, root) }
+
+  for tip in game.fig.tips {
+    if tip.is_guided() { paint_course(pen, game, tip.root, tip.course, gold, seconds) }
+  }
+
+  paint_coming_growth(pen, game, next)
+
+  for tip in game.fig.tips {
+    end = strands[tip.root].to
+    glow(pen, end, 15.0 + 3.0 * (3.0 * seconds).sin(), "220 255 150", 0.55)
+    dot(pen, end, 4.6, if tip.is_guided() { gold } else { green })
+  }
+
+  if marks.aim is some((spot, aim)) {
+    if aim is :grow(_, route) {
+      paint_course(pen, game, route.root, route.course, "white", seconds)
+    }
+
+    ring(pen, place_of(game.land.spots[spot]), 12.0, 1.5, "white")
+    paint_caption(pen, place_of(game.land.spots[spot]), aim.caption(), describe_spot(game, spot))
+  }
+}
+
+// Lights up the stretches that thickening would change.
+fn paint_choice(pen: Pen, game: Game, strands: [Strand], root: Size) {
+  for at in game.fig.roots.bottleneck(root) {
+    line(
+      pen,
+      strands[at].path(),
+      width_of(game.fig.roots.all[at].girth) + 7.0,
+      "rgb(255 255 255 / 0.28)",
+    )
+  }
+
+  ring(pen, strands[root].to, 11.0, 2.5, "white")
+}
+
+fn paint_course(pen: Pen, game: Game, root: Size, course: [Size], color: Str, seconds: F64) {
+  path = ([game.fig.roots.all[root].spot] + course).map(at => place_of(game.land.spots[at]))
+  pen.set_line_dash([2, 6])
+  pen.line_dash_offset = -12.0 * seconds
+  line(pen, path, 2.2, color)
+  pen.set_line_dash(List<Int>())
+  ring(pen, path[course.size], 8.0, 2.4, color)
+}
+
+// An arrow for each stretch that will grow when this season passes.
+fn paint_coming_growth(pen: Pen, game: Game, next: Game) {
+  for root in next.fig.roots.all[game.fig.roots.all.size..] {
+    from = place_of(game.land.spots[next.fig.roots.all[root.parent].spot])
+    to = place_of(game.land.spots[root.spot])
+    (head, ahead) = (from.mix(to, 0.6), (to - from).normalize_or_zero() * 5.0)
+    color = if game.fig.tips.any(tip => tip.course.has(root.spot)) { gold } else { green }
+    line(pen, [from, head], 1.0, color)
+    polygon(
+      pen,
+      [head + ahead, head - ahead + ahead.perpendicular(), head - ahead - ahead.perpendicular()],
+      color,
+    )
+  }
+}
+
+// A caption stays the same size on the screen, however small the land is drawn.
+fn paint_caption(pen: Pen, spot: Point, title: Str, detail: Str) {
+  pixel = F64(pen.canvas.width) / F64(pen.canvas.client_width) / pen.get_transform().a
+  pen.save()
+  pen.font = "600 13px system-ui, sans-serif"
+  width = max(pen.measure_text(title).width, pen.measure_text(detail).width) + 20.0
+  room = max(380.0 - pixel * width / 2.0, 0.0)
+  pen.translate(spot.x.clamp(-room, room), spot.y - 50.0 - 44.0 * pixel)
+  pen.scale(pixel, pixel)
+
+  pen.begin_path()
+  pen.round_rect(-width / 2.0, 0, width, 44, [8])
+  pen.fill_style = "rgb(12 20 22 / 0.85)"
+  pen.fill()
+
+  pen.text_align = :center
+  pen.fill_style = "#fff6e2"
+  pen.fill_text(title, 0, 19)
+  pen.font = "12px system-ui, sans-serif"
+  pen.fill_style = "#9fd6f5"
+  pen.fill_text(detail, 0, 35)
+  pen.restore()
+}
