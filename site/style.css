@@ -50,7 +50,7 @@ canvas.aiming { cursor: pointer }
   bottom: 0;
   display: flex;
   gap: 0.5rem;
-  margin-top: auto;
+  margin-top: -0.6rem;
   padding: 0.6rem 0 1.1rem;
   background: var(--night);
 }
@@ -81,7 +81,13 @@ canvas.aiming { cursor: pointer }
 .leaves { color: var(--leaf) }
 .sugar { color: var(--sugar) }
 
+.budget { margin-top: auto }
 .budget dl { display: grid; grid-template-columns: 1fr; gap: 0.2rem; font-size: 0.875rem }
 .budget dl > div { display: flex; justify-content: space-between }
 .budget dt { color: var(--faded); font: inherit }
 .budget dl > :last-child { padding-top: 0.3rem; border-top: 1px solid var(--rule); color: var(--sugar) }
+
+.tending p { color: var(--faded); font-size: 0.85rem }
+.deed { flex: none; justify-content: space-between; width: 100%; min-height: 2.5rem; background: var(--slab) }
+.deed:enabled:hover { background: var(--rule) }
+.deed span { color: var(--faded); font-size: 0.8rem; font-weight: 400; text-align: end; white-space: normal }

@@ -1,10 +1,12 @@
 import icons { Icon }
 import widgets/toasts
 import widgets/tooltips
+import ./hand
 import ./play
 import ./views/accounts { Budget, Gauges }
 import ./views/almanac { Almanac }
 import ./views/stage { Stage }
+import ./views/tending { ChosenRoot, UnguidedTips }
 
 view Page() {
   <main class="game dark">
@@ -14,6 +16,11 @@ view Page() {
       <Almanac season={play.game.season()}/>
       if play.next is some(next) and next.history.last() is some(ledger) {
         <Gauges game={play.game} ledger={ledger}/>
+        if hand.chosen is some(root) {
+          <ChosenRoot game={play.game} at={root}/>
+        } else {
+          <UnguidedTips game={play.game}/>
+        }
         <Budget ledger={ledger} sugar_left={next.fig.sugar}/>
         <footer>
           <button disabled={not play.can_undo} on.click={play.undo()}>

@@ -10,6 +10,6 @@ pub fn Scene.blend(self, measure: fn(Game) -> F64) -> F64 {
 }
 
 // A game on other land has nothing to grow out of, so it appears at once.
-pub fn Scene.moving_to(self, game: Game) -> Scene {
+pub fn Scene.moving_to(take self, game: Game) -> Scene {
   Scene { before: if @game.land == game.land { @game } else { game }, game, progress: 0.0 }
 }

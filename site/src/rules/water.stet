@@ -17,8 +17,10 @@ pub data Flow {
   carried: List<Size>,   // The drops that pass through it, including its own.
 }
 
+pub fn Flow.drops(self) -> Int { @supplied.sum(drops => Int(drops)) }
+
 // The whole units of water that reach the crown.
-pub fn Flow.water(self) -> Size { @supplied.sum(drops => Int(drops)) / drops_a_unit }
+pub fn Flow.water(self) -> Size { @drops() / drops_a_unit }
 
 pub fn rise(roots: Roots, land: Land, weather: Weather) -> Flow {
   claim result.supplied.size == roots.all.size
