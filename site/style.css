@@ -91,3 +91,7 @@ canvas.aiming { cursor: pointer }
 .deed { flex: none; justify-content: space-between; width: 100%; min-height: 2.5rem; background: var(--slab) }
 .deed:enabled:hover { background: var(--rule) }
 .deed span { color: var(--faded); font-size: 0.8rem; font-weight: 400; text-align: end; white-space: normal }
+
+.panel > .ending { gap: 0.8rem; padding: 1.2rem 0; border-top: 1px solid var(--rule) }
+.panel .ending h2 { font-size: 2rem; color: var(--sugar); outline: none }
+.ending button { min-height: 2.75rem }

@@ -34,3 +34,5 @@ pub action pass_season() {
   // A season can't be undone, so a double click mustn't spend two.
   await sleep(400ms)
 }
+
+pub fn begin(new_seed: Int) { @saved.set(Record { seed: new_seed }) }

@@ -37,6 +37,7 @@ fn animate(canvas: HTMLCanvasElement) {
 
 pub view Stage() {
   <canvas
+    id="land"
     width="0"
     role="img"
     aria-label="The ground under the fig"

@@ -1,0 +1,41 @@
+import test_tabs { wait }
+import ../rules/players { play_through }
+import ../steps { gauges, open_game, pass_season, saved_moves }
+
+with test_tabs
+
+test "a patient player's last season ends with a curtain, which can be saved as a picture" {
+  (game, moves) = play_through(:patient, 2)
+  tab = open_game(moves: moves[..moves.size - 1])
+  pass_season(tab)
+  expect tab.is_visible("A curtain of roots") and not tab.is_visible("Let the season pass")
+  expect gauges(tab)[..4] == ["13", "in the pool", "40", "still green"]
+
+  // All the sugar that was made has been spent or is still in store, apart from the seedling's 14.
+  thickening = game.fig.roots.all[1..].sum(root => [0, 1, 3, 7][Int(root.girth)])
+  spent = game.history.sum(ledger => ledger.upkeep + ledger.growth) + thickening
+  expect gauges(tab)[4] == "{spent + game.fig.sugar - 14}"
+
+  tab.click("Save the picture")
+  wait(1s)
+  expect tab.downloads().size == 1
+}
+
+test "a fig that's left alone withers, and the same ground can be tried again" {
+  tab = open_game(moves: play_through(:idle, 2).1)
+  expect tab.is_visible("The fig has withered") and tab.screen().contains("It died in year 6")
+  tab.click("Try this ground again")
+  expect tab.is_visible("Year 1 · First rains") and saved_moves(tab).is_empty()
+  expect tab.stored(:local, "game")?.contains(`"seed":2,`) == true
+}
+
+test "starting over asks first, and then carves new ground" {
+  tab = open_game(moves: [:pass_season])
+  tab.click("Start over")
+  tab.click("Cancel")
+  expect tab.is_visible("Year 1 · Storms")
+  tab.click("Start over")
+  tab.click("Give it up")
+  expect tab.is_visible("Year 1 · First rains")
+  expect tab.stored(:local, "game")?.contains(`"seed":2,`) == false
+}
