@@ -6,7 +6,7 @@ import ../rules/routes { known_spots }
 import ./brush { Pen, Point, bumps, dot, glow, line, oval, place_of, point, ribbon, ring, sample }
 import ./scene { Scene }
 
-const darkness = "#1c1815"
+const darkness = "#262019"
 
 pub fn paint_cracks(pen: Pen, scene: Scene) {
   (game, spots) = (scene.game, scene.game.land.spots)
@@ -56,8 +56,8 @@ fn paint_crack(pen: Pen, spot: Spot, to: Point, clarity: F64, far_clarity: F64) 
   })
 
   pen.global_alpha = clarity
-  width = if spot.ground == :soil { 0.5 } else { 9.0 }
-  ribbon(pen, path, width, 6.0 * min(1.0, 4.0 * far_clarity), darkness)
+  width = if spot.ground == :soil { 0.5 } else { 7.5 }
+  ribbon(pen, path, width, 4.0 * min(1.0, 4.0 * far_clarity), darkness)
 }
 
 fn paint_pocket(pen: Pen, spot: Spot, dampness: Int) {

@@ -18,7 +18,7 @@ pub fn paint_crown(pen: Pen, scene: Scene) {
   for side in [-1.0, -0.4, 0.5, 1.0] {
     buttress =
       sample(8, share => foot + point(side * 30.0 * share.powi(3), 50.0 * share - 44.0) * size)
-    ribbon(pen, buttress, 14.0 * size, 5.0 * size, "#5b4735")
+    ribbon(pen, buttress, 14.0 * size, 5.0 * size, bark)
   }
 
   paint_limb(

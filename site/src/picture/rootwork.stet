@@ -24,17 +24,20 @@ pub fn paint_roots(pen: Pen, scene: Scene, strands: [Strand]) {
 
   for at in roots.living() {
     ground = scene.game.land.spots[roots.all[at].spot].ground
-    paint_hairs(pen, strands[at], ground, roots.all[at].spot, grown_share(scene, at))
+    for tuft in 0..=Int(roots.all[at].girth) {
+      paint_hairs(pen, strands[at], ground, 4 * at + tuft, grown_share(scene, at))
+    }
   }
 
-  // All the outlines go first, so that none is drawn across a joint.
-  for (margin, color) in [(2.2, "#3d2614"), (0.0, living_wood)] {
+  // Each coat goes on every root before the next, so that no outline is drawn across a joint.
+  for (margin, color) in [(2.0, "rgb(40 24 12 / 0.45)"), (0.0, "#c79f68"), (-1.6, living_wood)] {
     for at in roots.living() {
       grown = grown_share(scene, at)
       if grown == 0.0 { continue }
       width = width_in(scene, at)
       flare = min(width_in(scene, roots.all[at].parent), width * 1.6)
-      ribbon(pen, strands[at].path(grown: grown), flare + margin, width + margin, color)
+      end_width = if strands[at].to.y > pool_y { 1.7 } else { width }
+      ribbon(pen, strands[at].path(grown: grown), flare + margin, end_width + margin, color)
     }
   }
 
@@ -54,7 +57,7 @@ fn grown_share(scene: Scene, at: Size) -> F64 {
 }
 
 fn paint_grain(pen: Pen, strand: Strand, width: F64) {
-  if width < 4.0 { return }
+  if width < 4.0 or strand.to.y > pool_y { return }
   sideways = (strand.to - strand.from).perpendicular().normalize_or_zero()
   for twist in [0.0, 2.5] {
     grain =
@@ -63,13 +66,14 @@ fn paint_grain(pen: Pen, strand: Strand, width: F64) {
   }
 }
 
-// How many hairs a stretch has, how long they are, and how far they spread to the side.
+// How many hairs a stretch has for each step of girth, how long they are, and how far they spread
+// to the side.
 table hairs_in(ground: Ground) -> (Int, F64, F64) {
-  :soil            => (7, 16.0, 14.0)
+  :soil            => (8, 22.0, 17.0)
   :rock or :pocket => (3, 8.0, 7.0)
   :roof            => (6, 70.0, 2.0)
-  :air             => (8, 170.0, 17.0)
-  :pool            => (7, 120.0, 12.0)
+  :air             => (11, 190.0, 17.0)
+  :pool            => (10, 130.0, 14.0)
 }
 
 fn paint_hairs(pen: Pen, strand: Strand, ground: Ground, seed: Int, grown: F64) {
@@ -90,19 +94,17 @@ fn paint_hairs(pen: Pen, strand: Strand, ground: Ground, seed: Int, grown: F64) 
   }
 }
 
-// Beads of water climb each root that carries any. More water makes more and larger beads.
+// Pulses of water climb each root that carries any. More water makes them wider and brighter.
 pub fn paint_water(pen: Pen, scene: Scene, strands: [Strand], flow: Flow, seconds: F64) {
   game = scene.game
   for at, drops in flow.carried {
     if at == trunk or drops < 50 or grown_share(scene, at) < 1.0 { continue }
     strength = (F64(drops) / F64(drops_a_unit)).sqrt()
-    beads = strength.ceil().to_int_clamped(1, 4)
-    for bead in 0..beads {
-      climbed = (0.55 * seconds + F64(bead) / F64(beads)).floor_mod(1.0)
-      (center, radius) = (strands[at].at(1.0 - climbed), min(1.0 + 0.45 * strength, 3.2))
-      dot(pen, center, radius + 0.8, "#1590c0")
-      dot(pen, center, radius * 0.6, "#d5fbff")
-    }
+    width = min(0.9 + 0.5 * strength, 3.6)
+    head = 1.0 - 1.4 * (0.5 * seconds + 0.38 * F64(at)).floor_mod(1.0)
+    pulse = sample(5, share => strands[at].at((head + 0.4 * share).clamp(0.0, 1.0)))
+    ribbon(pen, pulse, width * 3.0, width, "rgb(90 215 255 / {min(0.1 * strength, 0.22)})")
+    ribbon(pen, pulse, width, 0.4 * width, "rgb(30 165 225 / {min(0.35 + 0.3 * strength, 0.95)})")
 
     if game.land.spots[game.fig.roots.all[at].spot].ground == :pool {
       age = (0.3 * seconds + 0.37 * F64(at)).floor_mod(1.0)

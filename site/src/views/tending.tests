@@ -38,7 +38,8 @@ test "a tree with no sugar can't thicken" with test_tabs {
   expect gauges(tab)[4] == "0" and tab.is_disabled("Thicken") and tab.is_visible("Needs 1 sugar")
 }
 
-// Looks just beside the root's end, where a pillar is wide enough to be and no bead of water goes.
+// Looks just beside the root's end, where a pillar is wide enough to be and the water's pulse is
+// faint.
 fn shows_left_pillar(tab: BrowserTab) -> Bool {
   wait(1500ms)
   color = color_at(tab, land.spots[left_tip].x - 4.0, land.spots[left_tip].y)
