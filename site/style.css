@@ -49,12 +49,14 @@ canvas.aiming { cursor: pointer }
   position: sticky;
   bottom: 0;
   display: flex;
+  flex-wrap: wrap;
   gap: 0.5rem;
   margin-top: -0.6rem;
   padding: 0.6rem 0 1.1rem;
   background: var(--night);
 }
 
+.panel > footer p { width: 100%; color: var(--scorch); font-size: 0.875rem; font-weight: 600 }
 .panel > footer button { min-height: 2.75rem }
 .panel > footer .primary { flex: 1 }
 
@@ -87,7 +89,8 @@ canvas.aiming { cursor: pointer }
 .budget dt { color: var(--faded); font: inherit }
 .budget dl > :last-child { padding-top: 0.3rem; border-top: 1px solid var(--rule); color: var(--sugar) }
 
-.tending p { color: var(--faded); font-size: 0.85rem }
+.advice h3 { color: var(--leaf) }
+.advice p, .tending p { color: var(--faded); font-size: 0.85rem }
 .deed { flex: none; justify-content: space-between; width: 100%; min-height: 2.5rem; background: var(--slab) }
 .deed:enabled:hover { background: var(--rule) }
 .deed span { color: var(--faded); font-size: 0.8rem; font-weight: 400; text-align: end; white-space: normal }

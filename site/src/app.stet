@@ -2,13 +2,10 @@ import icons { Icon }
 import widgets/dialog
 import widgets/toasts
 import widgets/tooltips
-import ./hand
 import ./play
-import ./views/accounts { Budget, Gauges }
-import ./views/almanac { Almanac }
 import ./views/ending { Ending }
+import ./views/panel { SeasonPanel }
 import ./views/stage { Stage }
-import ./views/tending { ChosenRoot, UnguidedTips }
 
 view Page() {
   <main class="game dark">
@@ -25,21 +22,8 @@ view Page() {
           <Icon name={icons.sprout}/>
         </button>
       </header>
-      <Almanac season={play.game.season()}/>
-      if play.next is some(next) and next.history.last() is some(ledger) {
-        <Gauges game={play.game} ledger={ledger}/>
-        if hand.chosen is some(root) {
-          <ChosenRoot game={play.game} at={root}/>
-        } else {
-          <UnguidedTips game={play.game}/>
-        }
-        <Budget ledger={ledger} sugar_left={next.fig.sugar}/>
-        <footer>
-          <button disabled={not play.can_undo} on.click={play.undo()}>
-            <Icon name={icons.undo_2}/>"Undo"
-          </button>
-          <button class="primary" on.click={play.pass_season()}>"Let the season pass"</button>
-        </footer>
+      if play.next is some(next) {
+        <SeasonPanel game={play.game} next={next}/>
       } else {
         <Ending game={play.game}/>
       }

@@ -1,7 +1,5 @@
 // Where the game is in its six years, and when the droughts come.
-import ../rules/calendar {
-  drought_length, forecast, season_count, seasons_until_drought, weather_in, year_of,
-}
+import ../rules/calendar { drought_length, forecast, seasons_until_drought, weather_in, year_of }
 
 fn outlook(season: Size) -> Text {
   wait = seasons_until_drought(season) else return "The droughts are over."
@@ -16,13 +14,7 @@ fn outlook(season: Size) -> Text {
 
 pub view Almanac(season: Size) {
   <section class="almanac">
-    <h2>
-      if season < season_count {
-        "Year {year_of(season)} · {weather_in(season).label}"
-      } else {
-        "The rains return"
-      }
-    </h2>
+    <h2 aria-live="polite">"Year {year_of(season)} · {weather_in(season).label}"</h2>
     <ol aria-hidden="true">
       for at, weather in forecast key at {
         <li

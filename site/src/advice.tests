@@ -1,0 +1,37 @@
+import test_tabs
+import ./rules/fig { Ledger }
+import ./rules/game { Move }
+import ./rules/players { play_through }
+import ./rules/samples { well }
+import ./steps { open_game, pass_season }
+
+test "the advice follows a root on its way down" {
+  var game = Game(well()), heard = List<Advice>()
+  for move in [
+    Move.reach(4), :pass_season, :reach(5), :pass_season, :reach(7), :pass_season, :thicken(7),
+    :thicken(7),
+  ] {
+    expect game.play(move)
+    heard.push(advice_for(game))
+  }
+
+  expect heard == [:begin, :search, :search, :drop, :drop, :thicken, :thicken, :weave]
+  expect game.play(:abandon(4)) and advice_for(game) == :spread
+  expect game.play(:pass_season) and advice_for(game) == :dive
+}
+
+test "a warning counts the roots that will starve" {
+  ledger = Ledger { water: 0, thirst: 0, made: 0, upkeep: 0, growth: 0, starved: 3, leaf_change: 0 }
+  expect warning_for(Game { ..Game(well()), history: [ledger] })
+    == "Sugar won't cover the upkeep, so 3 stretches of root will starve."
+}
+
+test "the page warns of the season that will kill the fig, and not before" with test_tabs {
+  (_, moves) = play_through(:idle, 2)
+  tab = open_game(moves: moves[..moves.size - 2])
+  expect not tab.is_visible("The fig will die this season without more water.")
+  pass_season(tab)
+  expect tab.is_visible("The fig will die this season without more water.")
+  pass_season(tab)
+  expect tab.is_visible("The fig has withered")
+}

@@ -1,0 +1,35 @@
+// The panel beside the picture, while a game is going on.
+import icons { Icon }
+import ../advice { advice_for, warning_for }
+import ../hand
+import ../play
+import ../rules/game { Game }
+import ./accounts { Budget, Gauges }
+import ./almanac { Almanac }
+import ./tending { ChosenRoot, UnguidedTips }
+
+// `next` is the game as it will be when this season has passed.
+pub view SeasonPanel(game: Game, next: Game) {
+  ledger = next.history.last() else return
+
+  <Almanac season={game.season()}/>
+  <Gauges game={game} ledger={ledger}/>
+  if hand.chosen is some(root) {
+    <ChosenRoot game={game} at={root}/>
+  } else {
+    hint = advice_for(game)
+    <section class="advice">
+      <h3>{hint.title}</h3>
+      <p>{hint.text}</p>
+      <UnguidedTips game={game}/>
+    </section>
+  }
+  <Budget ledger={ledger} sugar_left={next.fig.sugar}/>
+  <footer>
+    if warning_for(next) is some(warning) { <p role="alert">{warning}</p> }
+    <button disabled={not play.can_undo} on.click={play.undo()}>
+      <Icon name={icons.undo_2}/>"Undo"
+    </button>
+    <button class="primary" on.click={play.pass_season()}>"Let the season pass"</button>
+  </footer>
+}
