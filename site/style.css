@@ -26,6 +26,7 @@ body { margin: 0; background: var(--night) }
 }
 
 canvas { display: block; width: 100%; height: 100%; touch-action: pinch-zoom }
+canvas:focus-visible { outline-offset: -2px }
 canvas.aiming { cursor: pointer }
 .toasts { --toasts-inset: 1rem auto auto 1rem }
 
@@ -98,3 +99,7 @@ canvas.aiming { cursor: pointer }
 .panel > .ending { gap: 0.8rem; padding: 1.2rem 0; border-top: 1px solid var(--rule) }
 .panel .ending h2 { font-size: 2rem; color: var(--sugar); outline: none }
 .ending button { min-height: 2.75rem }
+
+.help { width: min(42rem, 100vw - 1.5rem); font-size: 0.9rem }
+.help h2 { font-family: var(--font-heading); outline: none }
+.help ul { display: grid; gap: 0.5rem; padding: 0; list-style: none }

@@ -1,5 +1,5 @@
 // What the pointer is on, and what a click there would do.
-import ./picture/brush { Point }
+import ./picture/brush { Point, place_of }
 import ./picture/strands { strands_of }
 import ./rules/game { Game, Move }
 import ./rules/roots { trunk }
@@ -9,7 +9,12 @@ import ./rules/tips { guided_pace }
 // How far from a spot a click may land.
 const grasp = 36.0
 
-pub type Aim = choose(root: Size) | grow(move: Move, route: Route) | call_off | out_of_reach
+pub type Aim =
+  | choose(root: Size)
+  | let_go
+  | grow(move: Move, route: Route)
+  | call_off
+  | out_of_reach
 
 // The nearest known spot. A point along a stretch of root counts as the spot where that ends.
 pub fn spot_near(game: Game, place: Point) -> Size? {
@@ -43,6 +48,7 @@ pub fn Aim.caption(self) -> Text {
   match self {
     :choose(root) => if root == trunk { "Choose the trunk" } else { "Choose this root" }
     :grow(_, route) => "Grow here: {route.cost} sugar, {route.course.size.ceil_div(guided_pace).with_noun("season", "seasons")}"
+    :let_go => "Let go"
     :call_off => "Call off this nudge"
     :out_of_reach => "No known crack leads here"
   }
@@ -51,4 +57,16 @@ pub fn Aim.caption(self) -> Text {
 pub fn describe_spot(game: Game, at: Size) -> Text {
   spot = game.land.spots[at]
   "In {spot.ground.label}, {spot.dampness(game.weather())}% damp"
+}
+
+// The known spot that an arrow key leads to. One that's straight ahead beats one to the side.
+pub fn spot_toward(game: Game, from: Size, heading: Point) -> Size? {
+  var ahead = List<(F64, Size)>()
+  for spot in known_spots(game.fig.roots, game.land) {
+    offset = place_of(game.land.spots[spot]) - place_of(game.land.spots[from])
+    (along, aside) = (offset.dot(heading), offset.cross(heading).abs())
+    if along > 0.5 * aside { ahead.push((along + 2.0 * aside, spot)) }
+  }
+
+  (try ahead.min_by(candidate => candidate.0)).1
 }

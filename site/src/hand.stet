@@ -1,8 +1,10 @@
 // The player's hand: what it's over, what it has hold of, and the root that it has chosen.
 import widgets/toasts
-import ./aim { Aim, aim_at, spot_near }
+import ./aim { Aim, aim_at, spot_near, spot_toward }
+import ./picture/brush
 import ./picture/camera { Camera }
 import ./play
+import ./rules/land { trunk_spot }
 
 data Press { pointer: Int, spot: Size? }
 
@@ -33,7 +35,8 @@ live source: Size? = if @held is not none {
 }
 
 pub live aim: (Size, Aim)? = if @cursor is some(spot) and not play.game.is_over() {
-  (spot, aim_at(play.game, spot, @source))
+  is_chosen = @chosen is not none and play.game.fig.roots.ending_at(spot) == @chosen
+  (spot, if is_chosen { Aim.let_go } else { aim_at(play.game, spot, @source) })
 } else {
   none
 }
@@ -62,6 +65,12 @@ pub fn lift(event: PointerEvent) {
   if event.touch { @cursor = none }
 }
 
+// The arrow keys stand in for the pointer, starting from the trunk.
+pub fn step(across: F64, down: F64) {
+  from = @cursor else trunk_spot
+  @cursor = spot_toward(play.game, from, brush.point(across, down)) else from
+}
+
 pub fn withdraw() {
   @press = none
   @cursor = none
@@ -76,7 +85,8 @@ pub fn let_go() {
 pub fn act() {
   (spot, intent) = @aim else return let_go()
   match intent {
-    :choose(root) => @last_chosen = if @chosen == root { none } else { root }
+    :choose(root) => @last_chosen = root
+    :let_go => @last_chosen = none
     :grow(move, _) => {
       play.make(move)
       @last_chosen = none

@@ -1,5 +1,6 @@
 // The canvas, and the loop that keeps it up to date.
 import browser
+import ../aim { describe_spot }
 import ../hand
 import ../picture/marks { Marks }
 import ../picture/painter { Painter }
@@ -39,14 +40,23 @@ pub view Stage() {
   <canvas
     id="land"
     width="0"
-    role="img"
-    aria-label="The ground under the fig"
+    role="application"
+    tabindex="0"
+    aria-label="The ground under the fig. The arrow keys move from spot to spot, and Enter acts."
     class.aiming={hand.aim is not none}
     on.pointerdown={hand.put_down(event)}
     on.pointermove={hand.point(event)}
     on.pointerup={hand.lift(event)}
     on.pointercancel={hand.withdraw()}
     on.pointerleave={hand.withdraw()}
+    on.keydown.left.prevent={hand.step(-1.0, 0.0)}
+    on.keydown.right.prevent={hand.step(1.0, 0.0)}
+    on.keydown.up.prevent={hand.step(0.0, -1.0)}
+    on.keydown.down.prevent={hand.step(0.0, 1.0)}
+    on.keydown.enter={if not event.repeat { hand.act() }}
     on.mount={await animate(element)}
   ></canvas>
+  <p id="caption" class="sr-only" role="status">
+    if hand.aim is some((spot, aim)) { "{aim.caption()}. {describe_spot(play.game, spot)}." }
+  </p>
 }

@@ -1,0 +1,33 @@
+import test_tabs { css, wait }
+import ./steps { far_left, left_root, left_tip, open_game, point_at, saved_moves }
+
+with test_tabs
+
+test "a season can be played from the keyboard" {
+  tab = open_game()
+  tab.focus(css("canvas"))
+  for key in ["left", "enter", "t", "left"] { tab.press(key) }
+  expect tab.texts(css("#caption")) == ["Grow here: 2 sugar, 1 season. In soil, 80% damp."]
+  for key in ["enter", "a", "r", "u", "n"] { tab.press(key) }
+  expect saved_moves(tab) == [:thicken(left_root), :nudge(left_root, left_tip - 1), :pass_season]
+}
+
+test "Escape drops a drag" {
+  tab = open_game()
+  point_at(tab, left_tip)
+  tab.pointer_down()
+  point_at(tab, far_left)
+  tab.press("escape")
+  tab.pointer_up()
+  expect saved_moves(tab).is_empty()
+}
+
+test "the keys leave the game alone while the help is open" {
+  tab = open_game()
+  tab.click("How to play")
+  tab.press("n")
+  expect saved_moves(tab).is_empty()
+  tab.click("Back to the fig")
+  tab.press("n")
+  expect saved_moves(tab) == [:pass_season]
+}

@@ -1,0 +1,38 @@
+// How to play.
+import widgets/dialog
+import widgets/shortcuts
+import ../keys
+import ../rules/fig { fewest_leaves }
+import ../rules/land { Ground }
+
+pub view Help(on.close) {
+  <dialog.Dialog class="help" aria-label="How to play" on.close={on.close()}>
+    <h2 tabindex="-1" autofocus>"How to play"</h2>
+    <p>
+      "Bring the fig through six years and three droughts, and hang as many roots in the pool as you can."
+    </p>
+    <ul>
+      <li>
+        <b class="water">"Nudge. "</b>
+        "Click a spot, and the nearest root grows toward it, two cracks a season. Drag from a root to send that one. "
+        "A stretch costs {Ground.soil.toll} sugar in soil and {Ground.rock.toll} in limestone. The bigger a blue bead, the damper its spot."
+      </li>
+      <li>
+        <b class="leaves">"Green tips are unguided. "</b>
+        "Each season they take the dampest crack beside them, and spend your sugar on it, unless you rest them. Arrows show what will grow."
+      </li>
+      <li>
+        <b>"Thicken or abandon. "</b>
+        "Click a root. Thickening widens the thinnest stretches between it and the trunk, so more water rises, but upkeep goes up. Abandoning cuts off all that lies beyond it."
+      </li>
+      <li>
+        <b class="sugar">"Each leaf turns one water into one sugar. "</b>
+        "Spare water opens leaves, and thirst drops them. With fewer than {fewest_leaves}, the fig dies."
+      </li>
+    </ul>
+    <h3>"Keys"</h3>
+    <p>"Tab to the picture, and the arrow keys move from spot to spot. Enter clicks."</p>
+    <shortcuts.Sheet commands={keys.commands}/>
+    <button class="primary" on.click={on.close()}>"Back to the fig"</button>
+  </dialog.Dialog>
+}
