@@ -103,3 +103,21 @@ canvas.aiming { cursor: pointer }
 .help { width: min(42rem, 100vw - 1.5rem); font-size: 0.9rem }
 .help h2 { font-family: var(--font-heading); outline: none }
 .help ul { display: grid; gap: 0.5rem; padding: 0; list-style: none }
+
+/* On a phone the picture goes on top, and the panel scrolls under it with the gauges first. */
+@media (max-width: 50rem) and (orientation: portrait) {
+  .game { grid-template: min(130vw, 60dvh) minmax(0, 1fr) / minmax(0, 1fr); height: 100dvh }
+  .panel { gap: 0.7rem; padding: 0.6rem 0.75rem 0; border-left: 0 }
+  .panel > header { position: fixed; inset: 0 0 auto; padding: 0 0.25rem 0.5rem 0.75rem; background: linear-gradient(#0f181ab0, #0f181a00) }
+  .panel > header > * { color: white }
+  .panel > footer { padding: 0.4rem 0 0.6rem }
+  .panel > section { gap: 0.3rem }
+  .panel > .ending { padding: 0; border: 0 }
+  .gauges > div { display: flex; flex-wrap: wrap; justify-content: space-between; padding: 0.35rem 0.55rem }
+  .gauges dd { font-size: 1.15rem }
+  .gauges dd + dd { width: 100% }
+  .almanac { grid-template-columns: auto 1fr; align-items: center }
+  .panel .almanac h2 { margin-right: 0.5rem; font-size: 1.05rem }
+  .almanac ol { gap: 2px; height: 1.1rem }
+  .almanac p { display: none }
+}

@@ -1,4 +1,4 @@
-import test_tabs { css, wait }
+import test_tabs { css, open_blank_tab }
 import ./steps {
   budget, click_spot, drag, far_left, far_right, land, left_root, left_tip, open_game, point_at,
   right_root, right_tip, saved_moves,
@@ -49,4 +49,21 @@ test "the pool can't be aimed for until a way to it is known" {
   click_spot(tab, land.spots_of(:pool)[8])
   expect tab.is_visible("Feel your way there first. A root senses two cracks ahead.")
   expect saved_moves(tab).is_empty()
+}
+
+test "on a phone, the page fits and a finger nudges a root" {
+  tab = open_blank_tab()
+  tab.add_touch_screen()
+  tab.resize(385, 900)
+  tab.set_frame_rate(4)
+  tab.visit("/")
+  expect not tab.overflows_horizontally(css("html"))
+    and not tab.overflows_horizontally(css(".panel"))
+
+  // The land is drawn at half size.
+  (from, to) = (land.spots[right_tip], land.spots[far_right])
+  tab.finger_down(css("canvas"), 192.5 + from.x / 2.0, from.y / 2.0)
+  tab.finger_move(css("canvas"), 192.5 + to.x / 2.0, to.y / 2.0)
+  tab.finger_up()
+  expect saved_moves(tab) == [:nudge(right_root, far_right)]
 }
