@@ -4,13 +4,12 @@ import ../rules/game { Game }
 import ../rules/land { Spot }
 import ../rules/routes { known_spots }
 import ./brush { Pen, Point, bumps, dot, glow, line, oval, place_of, point, ribbon, ring, sample }
-import ./scene { Scene }
 
 const darkness = "#262019"
 
-pub fn paint_cracks(pen: Pen, scene: Scene) {
-  (game, spots) = (scene.game, scene.game.land.spots)
-  clarity = clarity_of_spots(scene)
+pub fn paint_cracks(pen: Pen, game: Game) {
+  spots = game.land.spots
+  clarity = clarity_of_spots(game)
   for at, spot in spots {
     for crack in spot.cracks {
       if not (spot.ground is :rock | :pocket or spots[crack.to].ground is :rock | :pocket) {
@@ -34,12 +33,7 @@ pub fn paint_cracks(pen: Pen, scene: Scene) {
 
 // From 0 for a hidden spot to 1 for a known one. The whole maze shows faintly once the game is
 // over.
-fn clarity_of_spots(scene: Scene) -> List<F64> {
-  (before, after) = (clarity_in(scene.before), clarity_in(scene.game))
-  List.filled_by(after.size, at => brush.mix(before[at], after[at], scene.progress))
-}
-
-fn clarity_in(game: Game) -> List<F64> {
+fn clarity_of_spots(game: Game) -> List<F64> {
   known = known_spots(game.fig.roots, game.land)
   hidden = if game.is_over() { 0.3 } else { 0.0 }
   List.filled_by(game.land.spots.size, at => if known.has(at) { 1.0 } else { hidden })

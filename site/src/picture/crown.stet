@@ -1,18 +1,18 @@
 // The fig above ground. It gets taller with age, and its foliage follows its count of leaves.
 import browser
 import random { Rng }
+import ../rules/calendar { season_count }
 import ../rules/game { Game }
 import ../rules/karst { surface_y }
 import ./brush { Pen, Point, between, oval, point, ribbon, sample }
-import ./scene { Scene }
 
 const bark = "#6b5540"
 const forks = 5
 
 data Limb { from: Point, angle: F64, length: F64, width: F64 }
 
-pub fn paint_crown(pen: Pen, scene: Scene) {
-  size = scene.blend(game => 0.42 + 0.58 * (F64(game.season()) / 24.0).pow(0.8))
+pub fn paint_crown(pen: Pen, game: Game) {
+  size = 0.42 + 0.58 * (F64(game.season()) / F64(season_count)).pow(0.8)
   var rng = random.new(21), twigs = List<Point>()
   foot = point(0.0, surface_y - 4.0)
   for side in [-1.0, -0.4, 0.5, 1.0] {
@@ -28,7 +28,7 @@ pub fn paint_crown(pen: Pen, scene: Scene) {
     edit rng,
     edit twigs,
   )
-  paint_foliage(pen, scene, twigs, size)
+  if game.fig.is_alive() { paint_foliage(pen, game, twigs, size) }
 }
 
 fn paint_limb(pen: Pen, limb: Limb, forks_left: Int, edit rng: Rng, edit twigs: List<Point>) {
@@ -53,11 +53,10 @@ fn paint_limb(pen: Pen, limb: Limb, forks_left: Int, edit rng: Rng, edit twigs: 
   }
 }
 
-fn paint_foliage(pen: Pen, scene: Scene, twigs: [Point], size: F64) {
-  count = scene.blend(game => if game.fig.is_alive() { 24.0 * F64(game.fig.leaves) } else { 0.0 })
-  hue = scene.blend(leaf_hue)
+fn paint_foliage(pen: Pen, game: Game, twigs: [Point], size: F64) {
+  hue = leaf_hue(game)
   var rng = random.new(4)
-  for _ in 0..count.to_int_clamped(0, 10_000) {
+  for _ in 0..24 * game.fig.leaves {
     offset = point(between(edit rng, -19.0, 19.0), between(edit rng, -15.0, 11.0))
     center = twigs[rng.below(twigs.size)] + offset * size
 

@@ -10,15 +10,16 @@ import ./cracks { paint_cracks }
 import ./crown { paint_crown }
 import ./ground { paint_ground }
 import ./marks { Marks, paint_marks }
-import ./rootwork { paint_roots, paint_water }
+import ./rootwork { paint_dead_roots, paint_roots, paint_water }
 import ./scene { Scene }
 import ./sky { paint_rain, paint_sky }
 import ./strands { Strand, strands_of }
 
 pub type Painter {
   screen: Pen,
-  scenery: Pen,
-  still: Pen,
+  scenery: Pen,  // What never changes.
+  still: Pen,    // That, with all that changes only at a move.
+  fading: Pen,   // The still picture from before the last move.
   strands: List<Strand> = [],
   flow: Flow = Flow { pull: [], supplied: [], carried: [] },
 }
@@ -27,6 +28,7 @@ pub fn Painter.of(canvas: HTMLCanvasElement) -> Painter? {
   Painter {
     screen: try canvas.get_context("2d"),
     scenery: try document.create_element("canvas").get_context("2d"),
+    fading: try document.create_element("canvas").get_context("2d"),
     still: try document.create_element("canvas").get_context("2d"),
   }
 }
@@ -40,7 +42,7 @@ pub fn Painter.fit(self) -> Bool {
   if canvas.width == width and canvas.height == height { return false }
 
   camera = Camera(F64(width), F64(height))
-  for pen in [@screen, @scenery, @still] {
+  for pen in [@screen, @scenery, @still, @fading] {
     pen.canvas.width = width
     pen.canvas.height = height
     pen.translate(camera.origin.x, camera.origin.y)
@@ -59,32 +61,46 @@ pub fn Painter.paint_still(edit self, scene: Scene) {
   @strands = strands_of(game)
   @flow = game.flow()
 
-  if scene.progress < 1.0 { paint_sky(@still, scene.before.weather()) }
-  @still.global_alpha = scene.progress
   paint_sky(@still, game.weather())
-  @still.global_alpha = 1
-
   lay_over(@still, @scenery)
-  paint_cracks(@still, scene)
-  paint_roots(@still, scene, @strands)
-  paint_crown(@still, scene)
+  paint_cracks(@still, game)
+  paint_dead_roots(@still, game.fig.roots, @strands)
+  paint_roots(
+    @still,
+    scene,
+    @strands,
+    game.fig.roots.living().filter(at => not scene.is_growing(at)),
+  )
+  paint_crown(@still, game)
 }
 
-// `scene` is the one that was last given to paint_still.
+pub fn Painter.begin_change(edit self, scene: Scene) {
+  lay_over(@fading, @still)
+  @paint_still(scene)
+}
+
+// The scene's game is the one that was last given to paint_still.
 pub fn Painter.paint_frame(self, scene: Scene, marks: Marks, seconds: F64) {
   lay_over(@screen, @still)
+  if scene.progress < 1.0 {
+    lay_over(@screen, @fading, opacity: (1.0 - scene.progress).powi(2))
+  }
+
+  growing = scene.game.fig.roots.living().filter(at => scene.is_growing(at))
+  paint_roots(@screen, scene, @strands, growing)
   paint_rain(@screen, scene.game.weather(), seconds)
   paint_cave_life(@screen, seconds)
   paint_water(@screen, scene, @strands, @flow, seconds)
 
   // The marks wait for new roots to catch up with their tips.
-  if scene.progress > 0.5 or scene.before.season() == scene.game.season() {
+  if growing.all(at => scene.grown_share(at) == 1.0) {
     paint_marks(@screen, scene.game, @strands, marks, seconds)
   }
 }
 
-fn lay_over(pen: Pen, layer: Pen) {
+fn lay_over(pen: Pen, layer: Pen, opacity: F64 = 1.0) {
   pen.save()
+  pen.global_alpha = opacity
   pen.reset_transform()
   pen.draw_image(layer.canvas, 0, 0)
   pen.restore()

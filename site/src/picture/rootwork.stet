@@ -1,10 +1,9 @@
 // The roots, with their hairs, the threads that hang in the cave, and the water rising in them.
 import browser
 import random
-import ../rules/game { Game }
 import ../rules/karst { pool_y }
 import ../rules/land { Ground }
-import ../rules/roots { trunk }
+import ../rules/roots { Roots, trunk }
 import ../rules/water { Flow, drops_a_unit }
 import ./brush { Pen, between, bumps, dot, line, mix, point, ribbon, ring, sample }
 import ./scene { Scene }
@@ -13,47 +12,38 @@ import ./strands { Strand, width_of }
 const living_wood = "#efd6a4"
 const dead_wood = "rgb(150 140 130 / 0.5)"
 
-pub fn paint_roots(pen: Pen, scene: Scene, strands: [Strand]) {
-  roots = scene.game.fig.roots
+// Abandoned roots stay as faint traces.
+pub fn paint_dead_roots(pen: Pen, roots: Roots, strands: [Strand]) {
   pen.set_line_dash([5, 5])
   for at, root in roots.all {
     if not root.is_living { line(pen, strands[at].path(), 1.6, dead_wood) }
   }
 
   pen.set_line_dash(List<Int>())
+}
 
-  for at in roots.living() {
-    ground = scene.game.land.spots[roots.all[at].spot].ground
-    for tuft in 0..=Int(roots.all[at].girth) {
-      paint_hairs(pen, strands[at], ground, 4 * at + tuft, grown_share(scene, at))
+pub fn paint_roots(pen: Pen, scene: Scene, strands: [Strand], shown: [Size]) {
+  roots = scene.game.fig.roots.all
+  for at in shown {
+    ground = scene.game.land.spots[roots[at].spot].ground
+    for tuft in 0..=Int(roots[at].girth) {
+      paint_hairs(pen, strands[at], ground, 4 * at + tuft, scene.grown_share(at))
     }
   }
 
   // Each coat goes on every root before the next, so that no outline is drawn across a joint.
   for (margin, color) in [(2.0, "rgb(40 24 12 / 0.45)"), (0.0, "#c79f68"), (-1.6, living_wood)] {
-    for at in roots.living() {
-      grown = grown_share(scene, at)
+    for at in shown {
+      grown = scene.grown_share(at)
       if grown == 0.0 { continue }
-      width = width_in(scene, at)
-      flare = min(width_in(scene, roots.all[at].parent), width * 1.6)
+      width = width_of(roots[at].girth)
+      flare = min(width_of(roots[roots[at].parent].girth), width * 1.6)
       end_width = if strands[at].to.y > pool_y { 1.7 } else { width }
       ribbon(pen, strands[at].path(grown: grown), flare + margin, end_width + margin, color)
     }
   }
 
-  for at in roots.living() { paint_grain(pen, strands[at], width_in(scene, at)) }
-}
-
-fn width_in(scene: Scene, at: Size) -> F64 {
-  scene.blend(game => width_of(game.fig.roots.all.get(at)?.girth else :thread))
-}
-
-// A new root grows in the first half of a change, or in the second if its parent is new too.
-fn grown_share(scene: Scene, at: Size) -> F64 {
-  old_count = scene.before.fig.roots.all.size
-  if at < old_count { return 1.0 }
-  delay = if scene.game.fig.roots.all[at].parent < old_count { 0.0 } else { 1.0 }
-  (2.0 * scene.progress - delay).clamp(0.0, 1.0)
+  for at in shown { paint_grain(pen, strands[at], width_of(roots[at].girth)) }
 }
 
 fn paint_grain(pen: Pen, strand: Strand, width: F64) {
@@ -97,8 +87,9 @@ fn paint_hairs(pen: Pen, strand: Strand, ground: Ground, seed: Int, grown: F64) 
 // Pulses of water climb each root that carries any. More water makes them wider and brighter.
 pub fn paint_water(pen: Pen, scene: Scene, strands: [Strand], flow: Flow, seconds: F64) {
   game = scene.game
+  if not game.fig.is_alive() { return }
   for at, drops in flow.carried {
-    if at == trunk or drops < 50 or grown_share(scene, at) < 1.0 { continue }
+    if at == trunk or drops < 50 or scene.is_growing(at) { continue }
     strength = (F64(drops) / F64(drops_a_unit)).sqrt()
     width = min(0.9 + 0.5 * strength, 3.6)
     head = 1.0 - 1.4 * (0.5 * seconds + 0.38 * F64(at)).floor_mod(1.0)

@@ -11,24 +11,21 @@ const seconds_a_change = 0.9
 
 fn animate(canvas: HTMLCanvasElement) {
   var painter = Painter.of(canvas) else return
-  var scene = Scene { before: play.game, game: play.game }
-  var changed_at = -seconds_a_change
+  var scene = Scene(play.game), changed_at = 0.0
   loop {
     seconds = await Window.next_frame() / 1000.0
     is_calm = Window.matches_media("(prefers-reduced-motion: reduce)")
+    if painter.fit() { painter.paint_still(scene) }
     if scene.game != play.game {
-      scene = scene.moving_to(play.game)
+      scene.move_to(play.game)
+      painter.begin_change(scene)
       changed_at = seconds
     }
 
-    if painter.fit() or scene.progress < 1.0 {
-      scene.progress = if is_calm {
-        1.0
-      } else {
-        min((seconds - changed_at) / seconds_a_change, 1.0)
-      }
-
-      painter.paint_still(scene)
+    if scene.progress < 1.0 {
+      elapsed = (seconds - changed_at) / seconds_a_change
+      scene.progress = if is_calm { 1.0 } else { min(elapsed, 1.0) }
+      if scene.progress == 1.0 { painter.paint_still(scene) }
     }
 
     marks = Marks { next: play.next, chosen: hand.chosen, aim: hand.aim }
@@ -36,6 +33,7 @@ fn animate(canvas: HTMLCanvasElement) {
   }
 }
 
+// The canvas starts with no width, so that the first frame always fits and paints it.
 pub view Stage() {
   <canvas
     id="land"
