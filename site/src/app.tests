@@ -60,3 +60,8 @@ test "the game goes on when it can't be saved" {
   pass_season(tab)
   expect tab.is_visible("Year 1 · Storms")
 }
+
+test "random clicks and keys never break the page" {
+  set_time_limit(120s)
+  open_game().run_random_steps(40)
+}

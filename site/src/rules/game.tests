@@ -42,3 +42,19 @@ test "whatever is played, roots keep to the cracks, one to a spot" (moves: List<
 
   expect game.fig.tips.all(tip => roots.is_living(tip.root))
 }
+
+test "in a whole game that's left alone, no tip passes over a damper crack" (seed: Int) {
+  var game = Game(carve(seed))
+  while game.after(:pass_season) is some(next) {
+    (roots, spots, weather) = (next.fig.roots, next.land.spots, game.weather())
+    for root in roots.all[game.fig.roots.all.size..] {
+      passed_over =
+        spots[roots.all[root.parent].spot].cracks.filter(crack => not roots.fills(crack.to))
+      expect passed_over.all(
+        crack => spots[crack.to].dampness(weather) <= spots[root.spot].dampness(weather)
+      )
+    }
+
+    game = next
+  }
+}

@@ -1,0 +1,68 @@
+import test_tabs { BrowserTab, TestColor, wait }
+import ../rules/game { Move }
+import ../rules/players { play_through }
+import ../steps {
+  click_spot, color_at, far_left, far_right, land, left_tip, open_game, pass_season, right_tip,
+}
+
+with test_tabs
+
+fn color_of(tab: BrowserTab, spot: Size) -> TestColor {
+  color_at(tab, land.spots[spot].x, land.spots[spot].y)
+}
+
+fn is_blue(color: TestColor) -> Bool { color.b > color.r + 60 }
+
+fn is_green(color: TestColor) -> Bool { color.g > color.r + 20 and color.g > color.b + 30 }
+
+fn is_gold(color: TestColor) -> Bool { color.r > 240 and color.b < 120 }
+
+fn is_wood(color: TestColor) -> Bool { color.r > 170 and color.r > color.g > color.b }
+
+test "a spot is blue in the rain, and not in a drought" {
+  tab = open_game(moves: [:rest_unguided] + List.filled(6, Move.pass_season))
+  expect is_blue(color_of(tab, far_right))
+  pass_season(tab)
+  wait(1s)
+  expect tab.is_visible("Year 2 · Drought") and not is_blue(color_of(tab, far_right))
+}
+
+test "an unguided tip is green, and goes where its arrow points, which is the wet topsoil" {
+  tab = open_game()
+  (from, to) = (land.spots[right_tip], land.spots[right_tip + 1])
+  expect is_green(color_of(tab, right_tip))
+  expect is_green(color_at(tab, 0.42 * from.x + 0.58 * to.x, 0.42 * from.y + 0.58 * to.y))
+  pass_season(tab)
+  wait(1s)
+  expect is_green(color_of(tab, right_tip + 1)) and not is_green(color_of(tab, right_tip))
+}
+
+test "a nudged tip is gold, and gets two cracks along its way" {
+  tab = open_game(moves: [:reach(far_left)])
+  expect is_gold(color_of(tab, left_tip))
+  pass_season(tab)
+  wait(1s)
+  expect is_gold(color_of(tab, left_tip - 2))
+}
+
+test "a pocket is hidden until a root has been near it" {
+  pockets = land.spots_of(:pocket)
+  tab = open_game()
+  expect pockets.count(spot => is_blue(color_of(tab, spot))) == 0
+  tab.close()
+  later = open_game(moves: play_through(:patient, 2, last_season: 9).1)
+  expect pockets.count(spot => is_blue(color_of(later, spot))) == 2
+}
+
+test "the curtain has a root in the air wherever the game has one, and nowhere else" {
+  (game, moves) = play_through(:patient, 2)
+  tab = open_game(moves: moves)
+  tab.set_reduced_motion(true)
+  wait(500ms)
+  for at in land.spots_of(:air) {
+    spot = land.spots[at]
+    is_drawn =
+      [-20.0, -8.0, 0.0, 8.0, 20.0].any(below => is_wood(color_at(tab, spot.x, spot.y + below)))
+    expect is_drawn == game.fig.roots.fills(at)
+  }
+}
