@@ -98,6 +98,8 @@ canvas.aiming { cursor: pointer }
 
 .panel > .ending { gap: 0.8rem; padding: 1.2rem 0; border-top: 1px solid var(--rule) }
 .panel .ending h2 { font-size: 2rem; color: var(--sugar); outline: none }
+.chart { display: flex; align-items: end; gap: 3px; height: 6rem; padding: 0; border-bottom: 1px solid var(--rule); list-style: none }
+.chart li { flex: 1; margin: 0; border-radius: 2px 2px 0 0 }
 .ending button { min-height: 2.75rem }
 
 .help { width: min(42rem, 100vw - 1.5rem); font-size: 0.9rem }

@@ -4,7 +4,7 @@ import icons { Icon }
 import widgets/dialog
 import ../hand
 import ../play
-import ../rules/calendar { year_of }
+import ../rules/calendar { weather_in, year_of }
 import ../rules/game { Game }
 
 table title(is_alive: Bool, curtain: Int) -> Str {
@@ -76,10 +76,35 @@ pub view Ending(game: Game) {
         <dd>"made in all"</dd>
       </div>
     </dl>
-    <button class="primary" on.click={begin(another_seed())}>"Plant on new ground"</button>
-    <button on.click={begin(play.seed)}>"Try this ground again"</button>
+    <WaterChart game={game}/>
+
+    // These appear under the pointer, so they wait until a double click would be over.
+    <button class="primary" disabled={play.pass_season.running} on.click={begin(another_seed())}>
+      "Plant on new ground"
+    </button>
+    <button disabled={play.pass_season.running} on.click={begin(play.seed)}>
+      "Try this ground again"
+    </button>
     <button class="ghost" on.click={save_picture()}>
       <Icon name={icons.download}/>"Save the picture"
     </button>
   </section>
+}
+
+view WaterChart(game: Game) {
+  most = max(game.history.map(ledger => ledger.water).max() else 0, 1)
+
+  <h3>"Water, season by season"</h3>
+  <ol class="chart">
+    for season, ledger in game.history key season {
+      weather = weather_in(season)
+      label = "Year {year_of(season)}, {weather.label}: {ledger.water} water"
+      <li
+        class="weather-{weather.name}"
+        style.height="{100.0 * F64(ledger.water) / F64(most)}%"
+        aria-label={label}
+        data-tip={label}
+      ></li>
+    }
+  </ol>
 }

@@ -1,4 +1,4 @@
-import test_tabs { wait }
+import test_tabs { css, wait }
 import ../rules/players { play_through }
 import ../steps { gauges, open_game, pass_season, saved_moves }
 
@@ -15,6 +15,12 @@ test "a patient player's last season ends with a curtain, which can be saved as 
   thickening = game.fig.roots.all[1..].sum(root => [0, 1, 3, 7][Int(root.girth)])
   spent = game.history.sum(ledger => ledger.upkeep + ledger.growth) + thickening
   expect gauges(tab)[4] == "{spent + game.fig.sugar - 14}"
+
+  // The first season brought 13 water, and the first drought 1.
+  expect tab.count(css(".chart li")) == 24
+  (first, driest) = (css(".chart li:nth-child(1)"), css(".chart li:nth-child(8)"))
+  expect tab.attribute(driest, "aria-label") == "Year 2, Drought: 1 water"
+  expect (tab.bounding_box(first).height / tab.bounding_box(driest).height).round() == 13.0
 
   tab.click("Save the picture")
   wait(1s)
