@@ -50,6 +50,9 @@ fn paint_crack(pen: Pen, spot: Spot, to: Point, clarity: F64, far_clarity: F64) 
   })
 
   pen.global_alpha = clarity
+
+  // The pool's light leaks into the two cracks that lead to it.
+  if spot.ground == :roof { glow(pen, from.mix(to, 0.2), 34.0, "90 240 220", 0.5) }
   width = if spot.ground == :soil { 0.5 } else { 7.5 }
   ribbon(pen, path, width, 4.0 * min(1.0, 4.0 * far_clarity), darkness)
 }
