@@ -63,7 +63,16 @@ canvas.aiming { cursor: pointer }
 
 /* The calendar. A season's bar is as tall as its rain. */
 .almanac p { color: var(--faded); font-size: 0.875rem }
-.almanac ol { display: flex; align-items: end; gap: 3px; height: 1.6rem; padding: 0; list-style: none }
+
+.almanac ol {
+  display: flex;
+  align-items: end;
+  gap: 3px;
+  height: 1.6rem;
+  padding: 0;
+  list-style: none;
+}
+
 .almanac li { flex: 1; margin: 0; border-radius: 2px }
 .almanac li:nth-child(4n):not(:last-child) { margin-right: 5px }
 .almanac .past { opacity: 0.25 }
@@ -88,17 +97,47 @@ canvas.aiming { cursor: pointer }
 .budget dl { display: grid; grid-template-columns: 1fr; gap: 0.2rem; font-size: 0.875rem }
 .budget dl > div { display: flex; justify-content: space-between }
 .budget dt { color: var(--faded); font: inherit }
-.budget dl > :last-child { padding-top: 0.3rem; border-top: 1px solid var(--rule); color: var(--sugar) }
+
+.budget dl > :last-child {
+  padding-top: 0.3rem;
+  border-top: 1px solid var(--rule);
+  color: var(--sugar);
+}
 
 .advice h3 { color: var(--leaf) }
 .advice p, .tending p { color: var(--faded); font-size: 0.85rem }
-.deed { flex: none; justify-content: space-between; width: 100%; min-height: 2.5rem; background: var(--slab) }
+
+.deed {
+  flex: none;
+  justify-content: space-between;
+  width: 100%;
+  min-height: 2.5rem;
+  background: var(--slab);
+}
+
 .deed:enabled:hover { background: var(--rule) }
-.deed span { color: var(--faded); font-size: 0.8rem; font-weight: 400; text-align: end; white-space: normal }
+
+.deed span {
+  color: var(--faded);
+  font-size: 0.8rem;
+  font-weight: 400;
+  text-align: end;
+  white-space: normal;
+}
 
 .panel > .ending { gap: 0.8rem; padding: 1.2rem 0; border-top: 1px solid var(--rule) }
 .panel .ending h2 { font-size: 2rem; color: var(--sugar); outline: none }
-.chart { display: flex; align-items: end; gap: 3px; height: 6rem; padding: 0; border-bottom: 1px solid var(--rule); list-style: none }
+
+.chart {
+  display: flex;
+  align-items: end;
+  gap: 3px;
+  height: 6rem;
+  padding: 0;
+  border-bottom: 1px solid var(--rule);
+  list-style: none;
+}
+
 .chart li { flex: 1; margin: 0; border-radius: 2px 2px 0 0 }
 .ending button { min-height: 2.75rem }
 
@@ -110,12 +149,26 @@ canvas.aiming { cursor: pointer }
 @media (max-width: 50rem) and (orientation: portrait) {
   .game { grid-template: min(130vw, 60dvh) minmax(0, 1fr) / minmax(0, 1fr); height: 100dvh }
   .panel { gap: 0.7rem; padding: 0.6rem 0.75rem 0; border-left: 0 }
-  .panel > header { position: fixed; inset: 0 0 auto; padding: 0 0.25rem 0.5rem 0.75rem; background: linear-gradient(#0f181ab0, #0f181a00) }
+
+  .panel > header {
+    position: fixed;
+    inset: 0 0 auto;
+    padding: 0 0.25rem 0.5rem 0.75rem;
+    background: linear-gradient(#0f181ab0, #0f181a00);
+  }
+
   .panel > header > * { color: white }
   .panel > footer { padding: 0.4rem 0 0.6rem }
   .panel > section { gap: 0.3rem }
   .panel > .ending { padding: 0; border: 0 }
-  .gauges > div { display: flex; flex-wrap: wrap; justify-content: space-between; padding: 0.35rem 0.55rem }
+
+  .gauges > div {
+    display: flex;
+    flex-wrap: wrap;
+    justify-content: space-between;
+    padding: 0.35rem 0.55rem;
+  }
+
   .gauges dd { font-size: 1.15rem }
   .gauges dd + dd { width: 100% }
   .almanac { grid-template-columns: auto 1fr; align-items: center }
