@@ -1,4 +1,5 @@
 import test_tabs { css, open_tab, wait }
+import ./rules/game { Move }
 import ./steps { budget, color_at, gauges, open_game, pass_season }
 
 with test_tabs
@@ -64,4 +65,12 @@ test "the game goes on when it can't be saved" {
 test "random clicks and keys never break the page" {
   set_time_limit(120s)
   open_game().run_random_steps(40)
+}
+
+test "in a drought the heat adds to the thirst, and the calendar marks the season" {
+  // With its first three roots alone, the fig has had 12, 13, 17, 14, 9, 13, 17 and 11 leaves.
+  tab = open_game(moves: [:rest_unguided] + List.filled(7, Move.pass_season))
+  expect gauges(tab)[..4] == ["0", "20 needed", "11", "7 will fall"]
+  expect tab.attribute(css(".almanac .now"), "data-tip") == "Year 2: Drought"
+  expect tab.count(css(".almanac .past")) == 7
 }

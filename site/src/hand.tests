@@ -67,3 +67,12 @@ test "on a phone, the page fits and a finger nudges a root" {
   tab.finger_up()
   expect saved_moves(tab) == [:nudge(right_root, far_right)]
 }
+
+test "a click on bare rock lets go of the chosen root, but a right click doesn't" {
+  tab = open_game()
+  click_spot(tab, left_tip)
+  tab.right_click(css("canvas"))
+  expect tab.is_visible("Thicken")
+  tab.click(css("canvas"))
+  expect not tab.is_visible("Thicken")
+}

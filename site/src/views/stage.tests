@@ -66,3 +66,17 @@ test "the curtain has a root in the air wherever the game has one, and nowhere e
     expect is_drawn == game.fig.roots.fills(at)
   }
 }
+
+// How many of a grid of points over the young crown have a leaf on them, after two seasons.
+fn leafy_points(first_moves: List<Move>) -> Int {
+  tab = open_game(moves: first_moves + [:pass_season, :pass_season])
+  colors =
+    List.filled_by(60, at => color_at(tab, 15.0 * F64(at % 12) - 80.0, 152.0 + 10.0 * F64(at / 12)))
+  tab.close()
+  colors.count(color => is_green(color))
+}
+
+test "the crown shows how many leaves there are" {
+  // The first fig has 25 leaves, and the second has 7.
+  expect leafy_points([]) > leafy_points([:abandon(1), :abandon(2), :abandon(3)]) + 8
+}

@@ -73,3 +73,10 @@ test "resting tips cost nothing, this season or the next" with test_tabs {
   pass_season(tab)
   expect gauges(tab)[4] == "25" and budget(tab)[2] == "−0"
 }
+
+test "a root carries its children's water as well as its own" with test_tabs {
+  // In the storms it's offered 5 units, and its child passes it 3.9 more. It lets 80% through.
+  tab = open_game(moves: [:pass_season])
+  click_spot(tab, left_tip)
+  expect tab.is_visible("It carries 7.2 water, and feels 80% of the leaves' pull.")
+}
