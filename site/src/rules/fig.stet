@@ -3,7 +3,7 @@ import ./calendar { Weather }
 import ./land { Land }
 import ./roots { Roots, thicker, trunk }
 import ./tips { Tip, grow }
-import ./water { rise }
+import ./water { drops_in_reach, rise }
 
 // A fig with fewer leaves than this has died.
 pub const fewest_leaves = 4
@@ -48,7 +48,11 @@ pub fn Fig.live_season(edit self, land: Land, weather: Weather) -> Ledger {
 
   // Nothing comes free: each new root is paid for, and each unit of sugar takes one of water.
   claim @roots.worth(land) == (old @roots).worth(land) + result.growth
-  claim result.made == min(rise(old @roots, land, weather).water(), old @leaves)
+  claim result.water == rise(old @roots, land, weather).supplied.sum() / 1000
+  claim result.made == min(result.water, old @leaves)
+
+  // So whatever the network does, sugar never comes from water that no living root is in.
+  claim 1000 * result.made <= drops_in_reach((old @roots).all, land, weather)
 
   flow = rise(@roots, land, weather)
   (water, thirst) = (flow.water(), @leaves + weather.heat)

@@ -54,6 +54,14 @@ test "any network gives what the same circuit would" (seed: Int, weather: Weathe
   }
 
   // Each root may round away a drop.
-  total = rise(roots, land, weather).supplied.sum(drops => F64(drops))
+  flow = rise(roots, land, weather)
+  total = flow.supplied.sum(drops => F64(drops))
   expect (total - conductance(roots, land, weather, trunk)).abs() <= F64(roots.all.size)
+
+  // What a root carries decides whether it starves. It's all that's supplied at or beyond it.
+  var beyond: List<Size> = flow.supplied
+  for at in reverse 1..roots.all.size { beyond[roots.all[at].parent] += beyond[at] }
+  for at, drops in beyond {
+    expect (Int(flow.carried[at]) - drops).abs() <= roots.all.size
+  }
 }
