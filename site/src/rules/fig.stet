@@ -1,7 +1,7 @@
 // The tree and its sugar. Only this file can change how much sugar it holds.
 import ./calendar { Weather }
 import ./land { Land }
-import ./roots { Roots, thicker, trunk }
+import ./roots { Roots, girth_worth, thicker, trunk, upkeep_of }
 import ./tips { Tip, grow }
 import ./water { drops_in_reach, rise }
 
@@ -46,6 +46,12 @@ pub fn Fig.live_season(edit self, land: Land, weather: Weather) -> Ledger {
   claim result.upkeep + result.growth <= old @sugar + result.made
   claim @sugar == old @sugar + result.made - result.upkeep - result.growth
 
+  // Upkeep is paid in full for each root that lives on, and none starves if all can be paid for.
+  spec before = (old @roots).all
+  claim @roots.all.size >= before.size
+  claim result.upkeep == upkeep_of(@roots.all[..before.size])
+  claim if upkeep_of(before) <= old @sugar + result.made { @roots.all[..before.size] == before }
+
   // Nothing comes free: each new root is paid for, and each unit of sugar takes one of water.
   claim @roots.worth(land) == (old @roots).worth(land) + result.growth
   claim result.water == rise(old @roots, land, weather).supplied.sum() / 1000
@@ -84,6 +90,10 @@ fn leaves_after(leaves: Int, spare_water: Int) -> Int {
 
 // Lets the roots that carry least die, the youngest first, until it can pay for the rest.
 fn Fig.starve_unaffordable(edit self, carried: [Size]) -> Int {
+  claim @sugar == old @sugar and @leaves == old @leaves
+  claim @roots.all.size == old @roots.all.size
+  claim if upkeep_of((old @roots).all) <= old @sugar { identical(self, old self) }
+
   count_before = @roots.living().size
   while @roots.upkeep() > @sugar {
     idlest = @roots.living().min_by(at => (carried[at], -at))
@@ -111,10 +121,26 @@ pub fn Fig.thicken(edit self, root: Size) -> Bool {
     identical(self, old self)
   }
 
+  // The sugar that's spent is just what the extra girth is worth.
+  claim @sugar + girth_worth(@roots.all) == old @sugar + girth_worth((old @roots).all)
+
   price = @price_to_thicken(root)
   if price > @sugar { return false }
   @sugar -= price
-  for at in @roots.bottleneck(root) { @roots.thicken(at) }
+  stretches = @roots.bottleneck(root)
+  spec before = @roots.all
+  for done, at in stretches {
+    invariant @roots.all.size == before.size
+    invariant every later in done..stretches.size {
+      @roots.all[stretches[later]] == before[stretches[later]]
+    }
+
+    invariant girth_worth(@roots.all)
+      == girth_worth(before) + stretches[..done].sum(paid => Int(thicker(before[paid].girth).price))
+
+    @roots.thicken(at)
+  }
+
   true
 }
 

@@ -60,7 +60,12 @@ pub fn Land.crack_between(self, from: Size, to: Size) -> Crack? {
   @spots[from].cracks.first_where(crack => crack.to == to)
 }
 
-pub fn Land.toll(self, spot: Size) -> Int { @spots[spot].ground.toll }
+pub fn Land.toll(self, spot: Size) -> Int {
+  // No ground is free to grow in.
+  claim result == @spots[spot].ground.toll and result > 0
+
+  @spots[spot].ground.toll
+}
 
 pub fn Land.spots_of(self, ground: Ground) -> List<Size> {
   var found = List<Size>()

@@ -24,3 +24,9 @@ test "a spread counts cracks from the nearest start, and stops at its limit" {
   expect steps.keys().sorted() == [0, 1, 2, 3, 6, 7]
   expect steps.get(7) == 0 and steps.get(6) == 1
 }
+
+test "each ground has its toll and its yield" {
+  expect Ground.all == [:soil, :rock, :pocket, :roof, :air, :pool]
+  expect Ground.all.map(ground => ground.toll) == [2, 5, 5, 3, 5, 5]
+  expect Ground.all.map(ground => ground.yield) == [50, 2, 140, 0, 0, 400]
+}

@@ -78,10 +78,20 @@ pub fn Roots.living(self) -> List<Size> {
   found
 }
 
+spec fn are_distinct(roots: [Size]) -> Bool {
+  every later in 0..roots.size {
+    every earlier in 0..later { roots[earlier] != roots[later] }
+  }
+}
+
 // The stretches that water passes through on its way from this root to the trunk.
 pub fn Roots.way_up(self, from: Size) -> List<Size> {
+  claim are_distinct(result)
+
   var way = List<Size>(), at = from
   while at != trunk {
+    invariant are_distinct(way) and every passed in way { at < passed }
+
     way.push(at)
     at = @all[at].parent
   }
@@ -91,6 +101,9 @@ pub fn Roots.way_up(self, from: Size) -> List<Size> {
 
 // The stretches on the way up that hold the water back most, unless they can get no thicker.
 pub fn Roots.bottleneck(self, from: Size) -> List<Size> {
+  claim are_distinct(result)
+  claim every at in result { at < @all.size and @all[at].girth != :pillar }
+
   way = @way_up(from).filter(at => @all[at].girth != :pillar)
   narrowest = way.map(at => @all[at].girth.bore).min()
   way.filter(at => @all[at].girth.bore == narrowest)
@@ -98,9 +111,36 @@ pub fn Roots.bottleneck(self, from: Size) -> List<Size> {
 
 // The sugar that the roots need each season, rounded up to a whole unit. The trunk needs none.
 pub fn Roots.upkeep(self) -> Int {
-  claim result >= 0
+  claim result >= 0 and result == upkeep_of(@all)
 
   @all[1..].sum(root => if root.is_living { Int(root.girth.upkeep) } else { 0 }).ceil_div(6)
+}
+
+// The upkeep that README.md promises. It has its own figures, so a slip in the table shows.
+pub spec fn upkeep_of(all: [Root]) -> Int {
+  require all.size > 0
+
+  (all[1..].sum(sixths_of) + 5) / 6
+}
+
+spec fn sixths_of(root: Root) -> Int {
+  if not root.is_living { return 0 }
+  match root.girth {
+    :thread => 1
+    :cord => 2
+    :rope => 3
+    :pillar => 5
+  }
+}
+
+// The sugar that it takes to thicken threads into these roots: 1, then 2 more, and then 4 more.
+pub spec fn girth_worth(all: [Root]) -> Int {
+  all.sum(root => match root.girth {
+    :thread => 0
+    :cord => 1
+    :rope => 3
+    :pillar => 7
+  })
 }
 
 // The sugar that it took to grow every root there has been.

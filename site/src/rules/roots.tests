@@ -34,3 +34,11 @@ test "the bottleneck is the thinnest part of the way to the trunk" {
   roots.thicken(3)
   expect roots.bottleneck(3).is_empty() and roots.bottleneck(trunk).is_empty()
 }
+
+test "six stretches need 1 sugar as threads, 2 as cords, 3 as ropes and 5 as pillars" {
+  var roots = well_roots(6)
+  for upkeep in [1, 2, 3, 5] {
+    expect roots.upkeep() == upkeep
+    for at in 1..=6 { roots.thicken(at) }
+  }
+}

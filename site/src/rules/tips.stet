@@ -74,6 +74,7 @@ pub fn grow(
   require sugar >= 0
   claim 0 <= result <= sugar
   claim roots.worth(land) == (old roots).worth(land) + result
+  claim roots.all.starts_with((old roots).all)
 
   tips.sort_by(tip => not tip.is_guided())
   var spent = 0
