@@ -1,4 +1,5 @@
 import test_tabs { css, wait }
+import ./rules/players { wither_with_a_tip }
 import ./steps { far_left, left_root, left_tip, open_game, point_at, saved_moves }
 
 with test_tabs
@@ -30,4 +31,12 @@ test "the keys leave the game alone while the help is open" {
   tab.click("Back to the fig")
   tab.press("n")
   expect saved_moves(tab) == [:pass_season]
+}
+
+test "the keys leave a game alone once it's over" {
+  (_, moves) = wither_with_a_tip()
+  tab = open_game(moves: moves)
+  tab.focus(css("canvas"))
+  for key in ["r", "u", "left", "enter", "a", "n"] { tab.press(key) }
+  expect saved_moves(tab) == moves and tab.is_visible("The fig has withered")
 }

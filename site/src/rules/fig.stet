@@ -37,7 +37,11 @@ pub fn Fig.new(land: Land) -> Fig {
   Fig { roots, tips, sugar: 14, leaves: 12 }
 }
 
-pub fn Fig.is_alive(self) -> Bool { @leaves >= fewest_leaves }
+pub fn Fig.is_alive(self) -> Bool {
+  claim result == (@leaves >= 4)
+
+  @leaves >= fewest_leaves
+}
 
 // The roots drink and the leaves make sugar. Then upkeep is paid, and the tips grow on what's left.
 pub fn Fig.live_season(edit self, land: Land, weather: Weather) -> Ledger {

@@ -51,3 +51,7 @@ test "leaves open twelve at most, and fall by a third of what's missing" {
   expect [99, 3, 0, -1, -4, -99].map(spare => leaves_after(10, spare)) == [22, 13, 10, 9, 8, 0]
   expect leaves_after(89, 9) == 90
 }
+
+test "a fig lives with four leaves, and not with three" {
+  expect fig_in_well(3, 0, leaves: 4).is_alive() and not fig_in_well(3, 0, leaves: 3).is_alive()
+}

@@ -29,7 +29,12 @@ pub fn Game.season(self) -> Size { @history.size }
 
 pub fn Game.weather(self) -> Weather { weather_in(@season()) }
 
-pub fn Game.is_over(self) -> Bool { not @fig.is_alive() or @season() >= season_count }
+pub fn Game.is_over(self) -> Bool {
+  // The fig dies with fewer than four leaves, and a game is six years of four seasons.
+  claim result == (@fig.leaves < 4 or @history.size >= 24)
+
+  not @fig.is_alive() or @season() >= season_count
+}
 
 pub fn Game.flow(self) -> Flow { rise(@fig.roots, @land, @weather()) }
 
@@ -54,8 +59,19 @@ pub fn Game.route(self, from: Size?, goal: Size) -> Route? {
 pub fn Game.play(edit self, move: Move) -> Bool {
   claim result or identical(self, old self)
 
-  // Only a season's passing can add sugar.
+  // A game that's over takes no move, and until then a season can always pass.
+  claim if old @is_over() { not result }
+  claim if move == :pass_season { result == not old @is_over() }
+
+  // Only a season's passing can add sugar, grow a root, or change the leaves or the date.
   claim move == :pass_season or @fig.sugar <= old @fig.sugar
+  claim if move != :pass_season {
+    @fig.roots.all.size == old @fig.roots.all.size
+      and @fig.leaves == old @fig.leaves
+      and @history == old @history
+  }
+
+  claim identical(@land, old @land)
 
   if @is_over() or not @has_subject(move) { return false }
   match move {

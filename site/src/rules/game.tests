@@ -1,4 +1,5 @@
 import ./karst { carve }
+import ./players { wither_with_a_tip }
 import ./samples { well }
 
 test "a seedling has three roots with tips, and sugar to start on" {
@@ -21,6 +22,32 @@ test "the trunk can't be abandoned, and a dead root can't be used" {
   expect not game.play(:abandon(trunk))
   expect game.play(:abandon(3))
   expect not game.play(each(Move.abandon(3), :thicken(3), :nudge(3, 4), :rest(3)))
+}
+
+test "once the last season has passed, every kind of move is refused" {
+  var game = Game(well())
+  expect game.play(:reach(4))
+  game.fig.guide(trunk, [])
+  move = each(
+    Move.nudge(3, 5),
+    :reach(5),
+    :call_off(4),
+    :thicken(3),
+    :abandon(3),
+    :rest(3),
+    :rest_unguided,
+    :pass_season,
+  )
+
+  ledger = Ledger { water: 0, thirst: 0, made: 0, upkeep: 0, growth: 0, starved: 0, leaf_change: 0 }
+  expect Game { ..game, history: List.filled(23, ledger) }.after(move) is not none
+  expect Game { ..game, history: List.filled(24, ledger) }.after(move) is none
+}
+
+test "a fig that has withered can't be tended" {
+  (game, _) = wither_with_a_tip()
+  move = each(Move.abandon(1), :thicken(1), :rest_unguided, :pass_season)
+  expect game.has_subject(move) and game.after(move) is none
 }
 
 test "only living roots count toward the curtain" {

@@ -18,6 +18,15 @@ pub fn play_through(player: Player, seed: Int, last_season: Int = 24) -> (Game, 
   (game, moves)
 }
 
+// An idle game with one late nudge, so that the fig withers with an unguided tip still on it.
+pub fn wither_with_a_tip() -> (Game, List<Move>) {
+  moves = List.filled(22, Move.pass_season) + [:reach(11), :pass_season]
+  var game = Game(carve(2))
+  for move in moves { expect game.play(move) }
+  expect not game.fig.is_alive() and game.has_subject(:rest_unguided)
+  (game, moves)
+}
+
 fn choose_moves(player: Player, game: Game) -> List<Move> {
   match player {
     :idle => []
