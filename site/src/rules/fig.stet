@@ -1,7 +1,7 @@
 // The tree and its sugar. Only this file can change how much sugar it holds.
 import ./calendar { Weather }
 import ./land { Land }
-import ./roots { Roots, girth_worth, thicker, trunk, upkeep_of }
+import ./roots { Roots, girth_worth, is_cut_at, stays_in_place, thicker, trunk, upkeep_of }
 import ./tips { Tip, grow }
 import ./water { drops_in_reach, rise }
 
@@ -52,7 +52,7 @@ pub fn Fig.live_season(edit self, land: Land, weather: Weather) -> Ledger {
 
   // Upkeep is paid in full for each root that lives on, and none starves if all can be paid for.
   spec before = (old @roots).all
-  claim @roots.all.size >= before.size
+  claim stays_in_place(before, @roots.all)
   claim result.upkeep == upkeep_of(@roots.all[..before.size])
   claim if upkeep_of(before) <= old @sugar + result.made { @roots.all[..before.size] == before }
 
@@ -95,7 +95,7 @@ fn leaves_after(leaves: Int, spare_water: Int) -> Int {
 // Lets the roots that carry least die, the youngest first, until it can pay for the rest.
 fn Fig.starve_unaffordable(edit self, carried: [Size]) -> Int {
   claim @sugar == old @sugar and @leaves == old @leaves
-  claim @roots.all.size == old @roots.all.size
+  claim @roots.all.size == old @roots.all.size and stays_in_place((old @roots).all, @roots.all)
   claim if upkeep_of((old @roots).all) <= old @sugar { identical(self, old self) }
 
   count_before = @roots.living().size
@@ -108,6 +108,8 @@ fn Fig.starve_unaffordable(edit self, carried: [Size]) -> Int {
 }
 
 pub fn Fig.cut(edit self, root: Size) {
+  claim is_cut_at((old @roots).all, @roots.all, root)
+
   @roots.cut(root)
   @tips = @tips.filter(tip => @roots.is_living(tip.root))
 }

@@ -3,7 +3,7 @@ import json { Json }
 import ./calendar { Weather, season_count, weather_in }
 import ./fig { Fig, Ledger }
 import ./land { Land }
-import ./roots { trunk }
+import ./roots { hangs_from, is_cut_at, is_cut_off, stays_in_place, trunk }
 import ./routes { Route, find_route }
 import ./water { Flow, rise }
 
@@ -72,6 +72,28 @@ pub fn Game.play(edit self, move: Move) -> Bool {
   }
 
   claim identical(@land, old @land)
+
+  // Any living root but the trunk can be abandoned. That cuts off all that hangs from it, and no
+  // more.
+  spec before = (old @fig).roots.all
+  claim if move is :abandon(root) {
+    result == (not old @is_over() and root != trunk and not is_cut_off(before, root))
+  }
+
+  claim if result and move is :abandon(root) { is_cut_at(before, @fig.roots.all, root) }
+
+  // What the player abandons supplies no water, and nothing that's cut off ever rejoins.
+  claim if result and move is :abandon(root) and @flow() returns flow {
+    every at in 0..before.size {
+      if hangs_from(before, at, root) { flow.supplied[at] == 0 }
+    }
+  }
+
+  claim stays_in_place(before, @fig.roots.all)
+
+  // No other move kills a root, unless it starves as a season passes.
+  claim move is :abandon(_) | :pass_season
+    or every at, was in before { @fig.roots.all[at].is_living == was.is_living }
 
   if @is_over() or not @has_subject(move) { return false }
   match move {

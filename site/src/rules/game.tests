@@ -24,6 +24,16 @@ test "the trunk can't be abandoned, and a dead root can't be used" {
   expect not game.play(each(Move.abandon(3), :thicken(3), :nudge(3, 4), :rest(3)))
 }
 
+test "an abandoned root's water is gone for good, even when a new root takes its crack" {
+  var game = Game(well())
+  expect game.play(:reach(7)) and game.play(:pass_season) and game.play(:pass_season)
+  expect game.flow().supplied[7] > 0 and game.play(:abandon(4))
+  expect game.flow().supplied[4..] == [0, 0, 0, 0] and game.fig.roots.living() == [1, 2, 3]
+
+  expect game.play(:reach(4)) and game.play(:pass_season) and game.fig.roots.ending_at(4) == 8
+  expect game.flow().supplied[4..8] == [0, 0, 0, 0] and game.flow().supplied[8] > 0
+}
+
 test "once the last season has passed, every kind of move is refused" {
   var game = Game(well())
   expect game.play(:reach(4))

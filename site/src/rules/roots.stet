@@ -57,7 +57,38 @@ pub proof fn cut_off_means_dead(roots: Roots, at: Int) {
   if at != trunk { cut_off_means_dead(roots, roots.all[at].parent) }
 }
 
-pub fn Roots.is_living(self, at: Size) -> Bool { at < @all.size and @all[at].is_living }
+// Whether the way from a root up to the trunk starts at `stretch`, or passes through it.
+pub spec fn hangs_from(all: [Root], at: Int, stretch: Int) -> Bool {
+  decreases at
+
+  if not 0 <= at < all.size { return false }
+  at == stretch or (all[at].parent < at and hangs_from(all, all[at].parent, stretch))
+}
+
+// Whether `after` is `before` with one stretch dead, along with all that hangs from it.
+pub spec fn is_cut_at(before: [Root], after: [Root], stretch: Int) -> Bool {
+  after.size == before.size and every at, was in before {
+    after[at] == Root { ..was, is_living: was.is_living and not hangs_from(before, at, stretch) }
+  }
+}
+
+// Whether each root of `before` still lies where it did, and none has come back to life.
+pub spec fn stays_in_place(before: [Root], after: [Root]) -> Bool {
+  after.size >= before.size and every at, was in before {
+    now = after[at]
+    now == Root { ..was, girth: now.girth, is_living: was.is_living and now.is_living }
+  }
+}
+
+pub fn Roots.is_living(self, at: Size) -> Bool {
+  claim result == not is_cut_off(@all, at)
+
+  if at < @all.size {
+    proof cut_off_means_dead(self, at)
+  }
+
+  at < @all.size and @all[at].is_living
+}
 
 pub fn Roots.fills(self, spot: Size) -> Bool {
   @all.any(root => root.is_living and root.spot == spot)
@@ -167,7 +198,19 @@ pub fn Roots.cut(edit self, cut: Size) {
       == Root { ..was, is_living: was.is_living and at != cut and @all[was.parent].is_living }
   }
 
+  claim is_cut_at(old @all, @all, cut)
+
+  spec before = @all
+  prove every at in 0..cut { not hangs_from(before, at, cut) }
   for at in cut..@all.size {
+    invariant @all.size == before.size
+    invariant every other, was in before {
+      @all[other] == Root {
+        ..was,
+        is_living: was.is_living and not (other < at and hangs_from(before, other, cut)),
+      }
+    }
+
     if at == cut or not @all[@all[at].parent].is_living { @all[at].is_living = false }
   }
 }
