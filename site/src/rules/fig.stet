@@ -2,7 +2,7 @@
 import ./calendar { Weather }
 import ./land { Land }
 import ./roots { Roots, girth_worth, is_cut_at, stays_in_place, thicker, trunk, upkeep_of }
-import ./tips { Tip, grow }
+import ./tips { Tip, are_on_living_roots, grow }
 import ./water { drops_in_reach, rise }
 
 // A fig with fewer leaves than this has died.
@@ -29,6 +29,8 @@ pub type Fig {
 }
   // The tree never spends sugar that it doesn't hold.
   claim @sugar >= 0
+  // A root that's cut off doesn't go on growing.
+  claim are_on_living_roots(@tips, @roots.all)
 
 // A seedling has put out three short roots, each with a tip.
 pub fn Fig.new(land: Land) -> Fig {
@@ -109,6 +111,7 @@ fn Fig.starve_unaffordable(edit self, carried: [Size]) -> Int {
 
 pub fn Fig.cut(edit self, root: Size) {
   claim is_cut_at((old @roots).all, @roots.all, root)
+  claim @tips == (old @tips).filter(tip => @roots.all[tip.root].is_living)
 
   @roots.cut(root)
   @tips = @tips.filter(tip => @roots.is_living(tip.root))
@@ -152,6 +155,8 @@ pub fn Fig.thicken(edit self, root: Size) -> Bool {
 
 // Sends a tip from a root along a course. That's its unguided tip, or else a new side shoot.
 pub fn Fig.guide(edit self, root: Size, take course: List<Size>) {
+  proved require @roots.is_living(root)
+
   @tips.retain(tip => tip.root != root or tip.is_guided())
   @tips.push(Tip { root, course })
 }

@@ -45,6 +45,12 @@ pub fn Game.curtain(self) -> Int {
 
 // The way to a goal from the given root, or else from the nearest, where a tip wins a tie.
 pub fn Game.route(self, from: Size?, goal: Size) -> Route? {
+  claim if result is some(route) {
+    route.course.last() == goal
+      and @fig.roots.is_living(route.root)
+      and (from is none or from == route.root)
+  }
+
   free_tips = @fig.tips.filter(tip => not tip.is_guided()).map(tip => tip.root)
   starts: List<Size> = if from is some(root) {
     [root]
@@ -94,6 +100,26 @@ pub fn Game.play(edit self, move: Move) -> Bool {
   // No other move kills a root, unless it starves as a season passes.
   claim move is :abandon(_) | :pass_season
     or every at, was in before { @fig.roots.all[at].is_living == was.is_living }
+
+  // A move stops just the tips that it's about, and a nudge sends one to its goal.
+  spec tips = (old @fig).tips
+  claim if result {
+    match move {
+      :nudge(root, goal) => @fig.tips.last() is some(sent)
+        and sent.root == root
+        and sent.course.last() == goal
+        and @fig.tips == tips.filter(tip => tip.root != root) + [sent]
+      :reach(goal) => @fig.tips.last() is some(sent)
+        and sent.course.last() == goal
+        and @fig.tips == tips.filter(tip => tip.root != sent.root or tip.is_guided()) + [sent]
+      :call_off(goal) => @fig.tips == tips.filter(tip => tip.course.last() != goal)
+      :thicken(_) => @fig.tips == tips
+      :abandon(_) => @fig.tips == tips.filter(tip => @fig.roots.all[tip.root].is_living)
+      :rest(root) => @fig.tips == tips.filter(tip => tip.root != root)
+      :rest_unguided => @fig.tips == tips.filter(tip => tip.is_guided())
+      :pass_season => true
+    }
+  }
 
   if @is_over() or not @has_subject(move) { return false }
   match move {

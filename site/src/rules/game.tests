@@ -1,6 +1,7 @@
 import ./karst { carve }
 import ./players { wither_with_a_tip }
 import ./samples { well }
+import ./tips { Tip }
 
 test "a seedling has three roots with tips, and sugar to start on" {
   game = Game(carve(each(0..5)))
@@ -15,6 +16,15 @@ test "a second nudge turns the tip, and a second reach adds a shoot" {
   expect game.fig.tips.map(tip => tip.course.size) == [2, 1]
   expect game.play(:call_off(5)) and not game.play(:call_off(5))
   expect game.fig.tips.map(tip => tip.course) == [[4]]
+}
+
+test "resting the unguided tips leaves a guided one to grow" {
+  var game = Game(well())
+  expect game.play(:reach(5))
+  game.fig.guide(trunk, [])
+  expect game.play(:rest_unguided) and not game.play(:rest_unguided)
+  expect game.fig.tips == [Tip { root: 3, course: [4, 5] }]
+  expect game.play(:pass_season) and game.fig.roots.fills(5)
 }
 
 test "the trunk can't be abandoned, and a dead root can't be used" {

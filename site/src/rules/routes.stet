@@ -20,6 +20,8 @@ pub fn known_spots(roots: Roots, land: Land) -> Set<Size> {
 // The cheapest way to `goal` through known, empty spots, from any of the roots in `starts`. Among
 // equals, it begins at the root that's listed first.
 pub fn find_route(starts: [Size], goal: Size, roots: Roots, land: Land) -> Route? {
+  claim if result is some(route) { starts.has(route.root) and route.course.last() == goal }
+
   ways = ways_to(goal, roots, land)
   var routes = List<Route>()
   for root in starts {
@@ -36,6 +38,8 @@ fn cost_of(course: [Size], land: Land) -> Int { course.sum(spot => land.toll(spo
 
 // The cheapest course to `goal` from each spot that has one, found by working outward from it.
 fn ways_to(goal: Size, roots: Roots, land: Land) -> Map<Size, List<Size>> {
+  claim every _, course in result { course.last() == goal }
+
   var open = known_spots(roots, land)
   for root in roots.all {
     if root.is_living { _ = open.swap_remove(root.spot) }
@@ -44,10 +48,18 @@ fn ways_to(goal: Size, roots: Roots, land: Land) -> Map<Size, List<Size>> {
   var ways = Map<Size, List<Size>>(), waiting = Deque<List<Size>>()
   waiting.push_back([goal])
   while waiting.pop_front() is some(course) {
+    invariant every queued in waiting { queued.last() == goal }
+    invariant every _, found in ways { found.last() == goal }
+
     first = course[0]
     if not open.has(first) { continue }
     if ways.get(first) is some(best) and cost_of(best, land) <= cost_of(course, land) { continue }
-    for crack in land.spots[first].cracks { waiting.push_back([crack.to] + course) }
+    for crack in land.spots[first].cracks {
+      invariant every queued in waiting { queued.last() == goal }
+
+      waiting.push_back([crack.to] + course)
+    }
+
     ways[first] = course
   }
 

@@ -10,7 +10,15 @@ const unguided_pace = 1
 // `course` has the spots that the player has nudged the tip toward, nearest first.
 pub data Tip { root: Size, course: List<Size> = [] }
 
-pub fn Tip.is_guided(self) -> Bool { not @course.is_empty() }
+pub fn Tip.is_guided(self) -> Bool {
+  claim result == (@course.size > 0)
+
+  not @course.is_empty()
+}
+
+pub spec fn are_on_living_roots(tips: [Tip], all: [Root]) -> Bool {
+  every tip in tips { tip.root < all.size and all[tip.root].is_living }
+}
 
 // The dampest of the cracks that lead from a spot to one that no living root fills.
 pub fn dampest_crack(from: Size, roots: Roots, land: Land, weather: Weather) -> Crack? {
@@ -29,6 +37,9 @@ pub fn dampest_crack(from: Size, roots: Roots, land: Land, weather: Weather) -> 
 
 // Moves the tip along one crack if `sugar` is enough, and returns what that cost.
 fn Tip.advance(edit self, edit roots: Roots, sugar: Int, land: Land, weather: Weather) -> Int {
+  proved require @root < roots.all.size and roots.all[@root].is_living
+  claim @root < roots.all.size and roots.all[@root].is_living
+  claim roots.all.starts_with((old roots).all)
   claim result == 0 or 0 < result <= sugar
   claim roots.worth(land) == (old roots).worth(land) + result
 
@@ -72,6 +83,8 @@ pub fn grow(
   weather: Weather,
 ) -> Int {
   require sugar >= 0
+  proved require are_on_living_roots(tips, roots.all)
+  claim are_on_living_roots(tips, roots.all)
   claim 0 <= result <= sugar
   claim roots.worth(land) == (old roots).worth(land) + result
   claim roots.all.starts_with((old roots).all)
@@ -91,6 +104,8 @@ pub fn grow(
 
 // A tip stops when it's boxed in, and tips that have met become one.
 fn still_growing(tips: [Tip], roots: Roots, land: Land) -> List<Tip> {
+  claim every tip in result { tips.has(tip) }
+
   var kept = List<Tip>()
   for tip in tips {
     has_room = land.spots[roots.all[tip.root].spot].cracks.any(crack => not roots.fills(crack.to))

@@ -1,7 +1,7 @@
 import test_tabs { BrowserTab, css, wait }
 import ../rules/samples { well }
 import ../steps {
-  budget, click_spot, color_at, gauges, land, left_root, left_tip, open_game, pass_season,
+  budget, click_spot, color_at, far_left, gauges, land, left_root, left_tip, open_game, pass_season,
 }
 
 test "a long root's buttons count every stretch that they'd change" {
@@ -72,6 +72,13 @@ test "resting tips cost nothing, this season or the next" with test_tabs {
   tab.click("Rest tips")
   pass_season(tab)
   expect gauges(tab)[4] == "25" and budget(tab)[2] == "−0"
+}
+
+test "resting the tips spares the one that's been nudged" with test_tabs {
+  tab = open_game(moves: [:reach(far_left)])
+  expect tab.is_visible("Stop 2 unguided tips to save sugar") and budget(tab)[2] == "−8"
+  tab.click("Rest tips")
+  expect not tab.is_visible("Rest tips") and budget(tab)[2] == "−4"
 }
 
 test "a root carries its children's water as well as its own" with test_tabs {
