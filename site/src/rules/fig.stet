@@ -3,6 +3,7 @@ import ./calendar { Weather }
 import ./land { Land }
 import ./roots { Roots, girth_worth, is_cut_at, stays_in_place, thicker, trunk, upkeep_of }
 import ./tips { Tip, are_on_living_roots, grow }
+import ./turns { Growth }
 import ./water { drops_in_reach, rise }
 
 // A fig with fewer leaves than this has died.
@@ -66,6 +67,9 @@ pub fn Fig.live_season(edit self, land: Land, weather: Weather) -> Ledger {
   // So whatever the network does, sugar never comes from water that no living root is in.
   claim 1000 * result.made <= drops_in_reach((old @roots).all, land, weather)
 
+  // Each unguided tip that doesn't starve takes the dampest crack, unless it has to wait.
+  claim @growth_since(before.size, land, weather).serves_every_tip(old @tips, @tips)
+
   flow = rise(@roots, land, weather)
   (water, thirst) = (flow.water(), @leaves + weather.heat)
   made = min(water, @leaves)
@@ -83,6 +87,10 @@ pub fn Fig.live_season(edit self, land: Land, weather: Weather) -> Ledger {
   Ledger { water, thirst, made, upkeep, growth, starved, leaf_change }
 }
 
+pub spec fn Fig.growth_since(self, first_new: Int, land: Land, weather: Weather) -> Growth {
+  Growth { all: @roots.all, first_new, sugar_left: @sugar, land, weather }
+}
+
 // Each spare unit of water opens a leaf, and every three that are missing drop one.
 fn leaves_after(leaves: Int, spare_water: Int) -> Int {
   change = if spare_water >= 0 {
@@ -98,6 +106,7 @@ fn leaves_after(leaves: Int, spare_water: Int) -> Int {
 fn Fig.starve_unaffordable(edit self, carried: [Size]) -> Int {
   claim @sugar == old @sugar and @leaves == old @leaves
   claim @roots.all.size == old @roots.all.size and stays_in_place((old @roots).all, @roots.all)
+  claim every tip in old @tips { @tips.has(tip) == @roots.all[tip.root].is_living }
   claim if upkeep_of((old @roots).all) <= old @sugar { identical(self, old self) }
 
   count_before = @roots.living().size

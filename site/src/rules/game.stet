@@ -1,6 +1,6 @@
 // A whole game: the moves that a player can make, and how it ends.
 import json { Json }
-import ./calendar { Weather, season_count, weather_in }
+import ./calendar { Weather, forecast, season_count, weather_in }
 import ./fig { Fig, Ledger }
 import ./land { Land }
 import ./roots { hangs_from, is_cut_at, is_cut_off, stays_in_place, trunk }
@@ -119,6 +119,12 @@ pub fn Game.play(edit self, move: Move) -> Bool {
       :rest_unguided => @fig.tips == tips.filter(tip => tip.is_guided())
       :pass_season => true
     }
+  }
+
+  // As a season passes, each unguided tip takes the dampest crack in that season's weather.
+  claim if result and move == :pass_season {
+    @fig.growth_since(before.size, @land, forecast[old @history.size])
+      .serves_every_tip(tips, @fig.tips)
   }
 
   if @is_over() or not @has_subject(move) { return false }

@@ -90,7 +90,13 @@ pub fn Roots.is_living(self, at: Size) -> Bool {
   at < @all.size and @all[at].is_living
 }
 
+pub spec fn is_filled(all: [Root], spot: Size) -> Bool {
+  any root in all { root.is_living and root.spot == spot }
+}
+
 pub fn Roots.fills(self, spot: Size) -> Bool {
+  claim result == is_filled(@all, spot)
+
   @all.any(root => root.is_living and root.spot == spot)
 }
 

@@ -2,10 +2,10 @@
 import ./calendar { Weather }
 import ./land { Crack, Land }
 import ./roots { Root, Roots }
+import ./turns { growth_from, is_boxed_in, turn_stays_fair }
 
-// How many cracks a tip can grow along in a season.
+// How many cracks a guided tip can grow along in a season. An unguided one takes just one.
 pub const guided_pace = 2
-const unguided_pace = 1
 
 // `course` has the spots that the player has nudged the tip toward, nearest first.
 pub data Tip { root: Size, course: List<Size> = [] }
@@ -52,6 +52,12 @@ fn Tip.advance(edit self, edit roots: Roots, sugar: Int, land: Land, weather: We
     }
   }
 
+  spec start = growth_from((old roots).all, sugar, land, weather)
+  claim start.leads_to(start.after(roots.all, result))
+  claim if not old @is_guided() {
+    not @is_guided() and start.after(roots.all, result).is_fair_turn(old @root, @root)
+  }
+
   from = roots.all[@root].spot
   choice = match @course.first() {
     some(next) => land.crack_between(from, next)
@@ -74,6 +80,27 @@ fn Tip.advance(edit self, edit roots: Roots, sugar: Int, land: Land, weather: We
   cost
 }
 
+// Moves the tip as far as it goes in a season, and returns what that cost.
+fn Tip.take_turn(edit self, edit roots: Roots, sugar: Int, land: Land, weather: Weather) -> Int {
+  proved require sugar >= 0 and @root < roots.all.size and roots.all[@root].is_living
+  claim @root < roots.all.size and roots.all[@root].is_living
+  claim 0 <= result <= sugar
+  claim roots.worth(land) == (old roots).worth(land) + result
+  spec start = growth_from((old roots).all, sugar, land, weather)
+  claim start.leads_to(start.after(roots.all, result))
+  claim if not old @is_guided() {
+    not @is_guided() and start.after(roots.all, result).is_fair_turn(old @root, @root)
+  }
+
+  if not @is_guided() { return @advance(edit roots, sugar, land, weather) }
+  var spent = 0
+  for _ in 0..min(guided_pace, @course.size) {
+    spent += @advance(edit roots, sugar - spent, land, weather)
+  }
+
+  spent
+}
+
 // A season's growth. Guided tips are fed first. Returns the sugar that it took.
 pub fn grow(
   edit tips: List<Tip>,
@@ -88,13 +115,30 @@ pub fn grow(
   claim 0 <= result <= sugar
   claim roots.worth(land) == (old roots).worth(land) + result
   claim roots.all.starts_with((old roots).all)
+  spec start = growth_from((old roots).all, sugar, land, weather)
+  claim start.after(roots.all, result).serves_every_tip(old tips, tips)
 
   tips.sort_by(tip => not tip.is_guided())
+  spec queue = tips
   var spent = 0
-  for edit tip in tips {
-    pace = if tip.is_guided() { min(guided_pace, tip.course.size) } else { unguided_pace }
-    for _ in 0..pace {
-      spent += tip.advance(edit roots, sugar - spent, land, weather)
+  for turn, edit tip in tips {
+    invariant tips.size == queue.size
+      and every later in turn..queue.size { tips[later] == queue[later] }
+    invariant every done in 0..turn {
+      if queue[done].course.size == 0 {
+        tips[done].course.size == 0
+          and start.after(roots.all, spent).is_fair_turn(queue[done].root, tips[done].root)
+      }
+    }
+
+    spec so_far = start.after(roots.all, spent)
+    spent += tip.take_turn(edit roots, sugar - spent, land, weather)
+    prove every from: Size {
+      every to: Size {
+        if so_far.is_fair_turn(from, to) { start.after(roots.all, spent).is_fair_turn(from, to) }
+      }
+    } by {
+      turn_stays_fair(so_far, start.after(roots.all, spent), from, to)
     }
   }
 
@@ -105,6 +149,9 @@ pub fn grow(
 // A tip stops when it's boxed in, and tips that have met become one.
 fn still_growing(tips: [Tip], roots: Roots, land: Land) -> List<Tip> {
   claim every tip in result { tips.has(tip) }
+  claim every tip in tips {
+    result.has(tip) or (tip.course.size == 0 and is_boxed_in(tip.root, roots.all, land))
+  }
 
   var kept = List<Tip>()
   for tip in tips {

@@ -33,6 +33,19 @@ test "a guided tip stops at its goal for the season" {
   expect season([Tip { root: 0, course: [3] }], 0, 99, :rain) == ([3], 2)
 }
 
+test "every unguided tip is served, down to the last of the sugar" {
+  tips = List.filled(3, Tip { root: 0 })
+  expect season(tips, 0, 6, :rain) == ([1, 2, 3], 6)
+  expect season(tips, 0, 5, :rain) == ([1, 2], 4)
+}
+
+test "a tip that can't pay for the rock doesn't hold up one that can pay for the soil" {
+  var roots = Roots(), tips: List<Tip> = [Tip { root: 1 }, Tip { root: 0 }]
+  _ = roots.extend(0, Crack { to: 3, length: 50 })
+  expect grow(edit tips, edit roots, 4, well(), :rain) == 2
+  expect tips == [Tip { root: 1 }] and roots.fills(1)
+}
+
 test "guided tips are fed first" {
   expect season([Tip { root: 0 }, Tip { root: 0, course: [3] }], 0, 2, :rain) == ([3], 2)
 }

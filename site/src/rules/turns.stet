@@ -1,0 +1,95 @@
+// What a season owes each tip, in the words that the claims use. None of this runs, and it shares
+// nothing with the code that picks a crack but each spot's dampness and toll.
+import ./calendar { Weather }
+import ./land { Crack, Land }
+import ./roots { Root, is_filled }
+import ./tips { Tip }
+
+// A season's growth so far. The roots from `first_new` on are the ones that it has added.
+pub spec data Growth { all: [Root], first_new: Int, sugar_left: Int, land: Land, weather: Weather }
+
+pub spec fn growth_from(all: [Root], sugar: Int, land: Land, weather: Weather) -> Growth {
+  Growth { all, first_new: all.size, sugar_left: sugar, land, weather }
+}
+
+pub spec fn Growth.after(self, all: [Root], spent: Int) -> Growth {
+  Growth { ..self, all, sugar_left: @sugar_left - spent }
+}
+
+// These three answer for any number, so that a claim needn't say that the land is well made.
+spec fn cracks_from(root: Int, all: [Root], land: Land) -> [Crack] {
+  if not 0 <= root < all.size or all[root].spot >= land.spots.size { return [] }
+  land.spots[all[root].spot].cracks
+}
+
+spec fn dampness_at(spot: Size, land: Land, weather: Weather) -> Int {
+  if spot < land.spots.size { land.spots[spot].dampness(weather) } else { 0 }
+}
+
+spec fn toll_at(spot: Size, land: Land) -> Int {
+  if spot < land.spots.size { land.spots[spot].ground.toll } else { 0 }
+}
+
+// Whether a crack leads from a root to an empty spot, and none leads to a damper one.
+spec fn is_dampest(crack: Crack, root: Int, all: [Root], land: Land, weather: Weather) -> Bool {
+  cracks = cracks_from(root, all, land)
+  cracks.has(crack) and not is_filled(all, crack.to) and every other in cracks {
+    is_filled(all, other.to)
+      or dampness_at(other.to, land, weather) <= dampness_at(crack.to, land, weather)
+  }
+}
+
+pub spec fn is_boxed_in(root: Int, all: [Root], land: Land) -> Bool {
+  every crack in cracks_from(root, all, land) { is_filled(all, crack.to) }
+}
+
+// Whether a root is new, and took the dampest crack that the older ones had left open.
+spec fn Growth.took_dampest(self, at: Int) -> Bool {
+  if not 0 <= @first_new <= at < @all.size { return false }
+  root = @all[at]
+  is_dampest(Crack { to: root.spot, length: root.length }, root.parent, @all[..at], @land, @weather)
+}
+
+// The only reasons for an unguided tip to stay put.
+spec fn Growth.has_to_wait(self, root: Int) -> Bool {
+  is_boxed_in(root, @all, @land) or any crack in cracks_from(root, @all, @land) {
+    is_dampest(crack, root, @all, @land, @weather) and toll_at(crack.to, @land) > @sugar_left
+  }
+}
+
+// Whether an unguided tip was right to go from one root to another, or to stay on the same one.
+pub spec fn Growth.is_fair_turn(self, from: Size, to: Size) -> Bool {
+  if to == from { return from < @all.size and @has_to_wait(from) }
+  @took_dampest(to) and @all[to].parent == from
+}
+
+// Each unguided tip on a living root had its turn, and is still a tip unless it's boxed in.
+pub spec fn Growth.serves_every_tip(self, before: [Tip], after: [Tip]) -> Bool {
+  every tip in before {
+    if tip.course.size == 0 and tip.root < @all.size and @all[tip.root].is_living {
+      any to: Size {
+        @is_fair_turn(tip.root, to)
+          and (is_boxed_in(to, @all, @land)
+            or any next in after { next.root == to and next.course.size == 0 })
+      }
+    }
+  }
+}
+
+// Whether `next` is this growth at a later point: roots have only been added, each within its
+// means.
+pub spec fn Growth.leads_to(self, next: Growth) -> Bool {
+  next.all.size >= @all.size
+    and next.all[..@all.size] == @all
+    and next.sugar_left <= @sugar_left
+    and every at in @all.size..next.all.size { toll_at(next.all[at].spot, @land) <= @sugar_left }
+}
+
+// A later tip can't take the crack that an earlier one is waiting for, since it can't pay either.
+pub proof fn turn_stays_fair(growth: Growth, next: Growth, from: Size, to: Size) {
+  require next.first_new == growth.first_new
+    and identical(next.land, growth.land)
+    and next.weather == growth.weather
+  require growth.leads_to(next) and growth.is_fair_turn(from, to)
+  claim next.is_fair_turn(from, to)
+}
