@@ -3,7 +3,7 @@ import ./calendar { Weather }
 import ./land { Land }
 import ./roots { Roots, girth_worth, is_cut_at, stays_in_place, thicker, trunk, upkeep_of }
 import ./tips { Tip, are_on_living_roots, grow }
-import ./turns { Growth }
+import ./turns { Growth, most_stretches }
 import ./water { drops_in_reach, rise }
 
 // A fig with fewer leaves than this has died.
@@ -68,7 +68,9 @@ pub fn Fig.live_season(edit self, land: Land, weather: Weather) -> Ledger {
   claim 1000 * result.made <= drops_in_reach((old @roots).all, land, weather)
 
   // Each unguided tip that doesn't starve takes the dampest crack, unless it has to wait.
+  // Nothing else grows, apart from the guided tips.
   claim @growth_since(before.size, land, weather).serves_every_tip(old @tips, @tips)
+  claim @growth_since(before.size, land, weather).is_all_from(old @tips)
 
   flow = rise(@roots, land, weather)
   (water, thirst) = (flow.water(), @leaves + weather.heat)
@@ -107,6 +109,8 @@ fn Fig.starve_unaffordable(edit self, carried: [Size]) -> Int {
   claim @sugar == old @sugar and @leaves == old @leaves
   claim @roots.all.size == old @roots.all.size and stays_in_place((old @roots).all, @roots.all)
   claim every tip in old @tips { @tips.has(tip) == @roots.all[tip.root].is_living }
+  claim every tip in @tips { (old @tips).has(tip) }
+  claim @tips.sum(most_stretches) <= (old @tips).sum(most_stretches)
   claim if upkeep_of((old @roots).all) <= old @sugar { identical(self, old self) }
 
   count_before = @roots.living().size

@@ -121,10 +121,11 @@ pub fn Game.play(edit self, move: Move) -> Bool {
     }
   }
 
-  // As a season passes, each unguided tip takes the dampest crack in that season's weather.
+  // As a season passes, each unguided tip takes the dampest crack in that season's weather,
+  // and nothing grows but the tips.
   claim if result and move == :pass_season {
-    @fig.growth_since(before.size, @land, forecast[old @history.size])
-      .serves_every_tip(tips, @fig.tips)
+    growth = @fig.growth_since(before.size, @land, forecast[old @history.size])
+    growth.serves_every_tip(tips, @fig.tips) and growth.is_all_from(tips)
   }
 
   if @is_over() or not @has_subject(move) { return false }

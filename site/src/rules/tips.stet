@@ -2,7 +2,7 @@
 import ./calendar { Weather }
 import ./land { Crack, Land }
 import ./roots { Root, Roots }
-import ./turns { growth_from, is_boxed_in, turn_stays_fair }
+import ./turns { growth_from, is_boxed_in, most_stretches, turn_stays_fair, work_stays_done }
 
 // How many cracks a guided tip can grow along in a season. An unguided one takes just one.
 pub const guided_pace = 2
@@ -58,6 +58,13 @@ fn Tip.advance(edit self, edit roots: Roots, sugar: Int, land: Land, weather: We
     not @is_guided() and start.after(roots.all, result).is_fair_turn(old @root, @root)
   }
 
+  claim roots.all.size <= (old roots).all.size + 1
+  claim every at in (old roots).all.size..roots.all.size {
+    start.after(roots.all, result).is_work_of(at, old self)
+  }
+
+  claim @course == old @course or (old @is_guided() and @course == (old @course)[1..])
+
   from = roots.all[@root].spot
   choice = match @course.first() {
     some(next) => land.crack_between(from, next)
@@ -92,6 +99,11 @@ fn Tip.take_turn(edit self, edit roots: Roots, sugar: Int, land: Land, weather: 
     not @is_guided() and start.after(roots.all, result).is_fair_turn(old @root, @root)
   }
 
+  claim roots.all.size <= (old roots).all.size + most_stretches(old self)
+  claim every at in (old roots).all.size..roots.all.size {
+    start.after(roots.all, result).is_work_of(at, old self)
+  }
+
   if not @is_guided() { return @advance(edit roots, sugar, land, weather) }
   var spent = 0
   for _ in 0..min(guided_pace, @course.size) {
@@ -117,6 +129,7 @@ pub fn grow(
   claim roots.all.starts_with((old roots).all)
   spec start = growth_from((old roots).all, sugar, land, weather)
   claim start.after(roots.all, result).serves_every_tip(old tips, tips)
+  claim start.after(roots.all, result).is_all_from(old tips)
 
   tips.sort_by(tip => not tip.is_guided())
   spec queue = tips
@@ -131,6 +144,8 @@ pub fn grow(
       }
     }
 
+    invariant start.after(roots.all, spent).is_all_from(queue[..turn])
+
     spec so_far = start.after(roots.all, spent)
     spent += tip.take_turn(edit roots, sugar - spent, land, weather)
     prove every from: Size {
@@ -139,6 +154,14 @@ pub fn grow(
       }
     } by {
       turn_stays_fair(so_far, start.after(roots.all, spent), from, to)
+    }
+
+    prove every at in 0..so_far.all.size {
+      every earlier in queue {
+        if so_far.is_work_of(at, earlier) { start.after(roots.all, spent).is_work_of(at, earlier) }
+      }
+    } by {
+      work_stays_done(so_far, start.after(roots.all, spent), at, earlier)
     }
   }
 

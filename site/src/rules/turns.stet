@@ -76,6 +76,27 @@ pub spec fn Growth.serves_every_tip(self, before: [Tip], after: [Tip]) -> Bool {
   }
 }
 
+// Whether a new root is one that this tip may grow: on its course, or else in its dampest crack.
+pub spec fn Growth.is_work_of(self, at: Int, tip: Tip) -> Bool {
+  if not 0 <= at < @all.size or @all[at].girth != :thread or not @all[at].is_living { return false }
+  if tip.course.size > 0 {
+    return any spot in tip.course { spot == @all[at].spot }
+  }
+
+  @all[at].parent == tip.root and @took_dampest(at)
+}
+
+pub spec fn most_stretches(tip: Tip) -> Int {
+  if tip.course.size > 0 { 2 } else { 1 }
+}
+
+// Nothing grew but what these tips may grow, and no faster than they may.
+pub spec fn Growth.is_all_from(self, tips: [Tip]) -> Bool {
+  @all.size - @first_new <= tips.sum(most_stretches) and every at in @first_new..@all.size {
+    any tip in tips { @is_work_of(at, tip) }
+  }
+}
+
 // Whether `next` is this growth at a later point: roots have only been added, each within its
 // means.
 pub spec fn Growth.leads_to(self, next: Growth) -> Bool {
@@ -92,4 +113,12 @@ pub proof fn turn_stays_fair(growth: Growth, next: Growth, from: Size, to: Size)
     and next.weather == growth.weather
   require growth.leads_to(next) and growth.is_fair_turn(from, to)
   claim next.is_fair_turn(from, to)
+}
+
+pub proof fn work_stays_done(growth: Growth, next: Growth, at: Int, tip: Tip) {
+  require next.first_new == growth.first_new
+    and identical(next.land, growth.land)
+    and next.weather == growth.weather
+  require growth.leads_to(next) and growth.is_work_of(at, tip)
+  claim next.is_work_of(at, tip)
 }
