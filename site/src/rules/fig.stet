@@ -46,26 +46,36 @@ pub fn Fig.is_alive(self) -> Bool {
   @leaves >= fewest_leaves
 }
 
+// The rules of sugar, for a season that turned one fig into another.
+pub spec fn Ledger.accounts_for(self, before: Fig, after: Fig, land: Land) -> Bool {
+  if not stays_in_place(before.roots.all, after.roots.all) { return false }
+  held = before.sugar + @made
+  older_roots = after.roots.all[..before.roots.all.size]
+
+  // Growth and upkeep never spend more than the tree holds, and every unit is accounted for.
+  is_within_means = @upkeep >= 0
+    and @growth >= 0
+    and @upkeep + @growth <= held
+    and after.sugar == held - @upkeep - @growth
+
+  // Nothing comes free: each root is paid for, and each unit of sugar takes one of water.
+  is_paid_in_full = @upkeep == upkeep_of(older_roots)
+    and after.roots.worth(land) == before.roots.worth(land) + @growth
+    and @made == min(@water, before.leaves)
+
+  // No root starves if all can be paid for.
+  is_spared = upkeep_of(before.roots.all) > held or older_roots == before.roots.all
+  is_within_means and is_paid_in_full and is_spared
+}
+
 // The roots drink and the leaves make sugar. Then upkeep is paid, and the tips grow on what's left.
 pub fn Fig.live_season(edit self, land: Land, weather: Weather) -> Ledger {
-  // Growth and upkeep never spend more than the tree holds, and every unit is accounted for.
-  claim result.upkeep >= 0 and result.growth >= 0
-  claim result.upkeep + result.growth <= old @sugar + result.made
-  claim @sugar == old @sugar + result.made - result.upkeep - result.growth
-
-  // Upkeep is paid in full for each root that lives on, and none starves if all can be paid for.
   spec before = (old @roots).all
-  claim stays_in_place(before, @roots.all)
-  claim result.upkeep == upkeep_of(@roots.all[..before.size])
-  claim if upkeep_of(before) <= old @sugar + result.made { @roots.all[..before.size] == before }
-
-  // Nothing comes free: each new root is paid for, and each unit of sugar takes one of water.
-  claim @roots.worth(land) == (old @roots).worth(land) + result.growth
+  claim result.accounts_for(old self, self, land)
   claim result.water == rise(old @roots, land, weather).supplied.sum() / 1000
-  claim result.made == min(result.water, old @leaves)
 
-  // So whatever the network does, sugar never comes from water that no living root is in.
-  claim 1000 * result.made <= drops_in_reach((old @roots).all, land, weather)
+  // Whatever the network does, sugar never comes from water that no living root is in.
+  claim 1000 * result.made <= drops_in_reach(before, land, weather)
 
   // Each unguided tip that doesn't starve takes the dampest crack, unless it has to wait.
   // Nothing else grows, apart from the guided tips.

@@ -3,7 +3,7 @@ import json { Json }
 import ./calendar { Weather, forecast, season_count, weather_in }
 import ./fig { Fig, Ledger }
 import ./land { Land }
-import ./roots { hangs_from, is_cut_at, is_cut_off, stays_in_place, trunk }
+import ./roots { girth_worth, hangs_from, is_cut_at, is_cut_off, stays_in_place, trunk }
 import ./routes { Route, find_route }
 import ./water { Flow, rise }
 
@@ -27,7 +27,11 @@ pub fn Game.new(take land: Land) -> Game { Game { fig: Fig(land), land: Frozen.o
 
 pub fn Game.season(self) -> Size { @history.size }
 
-pub fn Game.weather(self) -> Weather { weather_in(@season()) }
+pub fn Game.weather(self) -> Weather {
+  claim if @history.size < 24 { result == forecast[@history.size] }
+
+  weather_in(@season())
+}
 
 pub fn Game.is_over(self) -> Bool {
   // The fig dies with fewer than four leaves, and a game is six years of four seasons.
@@ -79,6 +83,15 @@ pub fn Game.play(edit self, move: Move) -> Bool {
 
   claim identical(@land, old @land)
 
+  // A season adds one ledger, which is what the page shows, and which accounts for all the sugar.
+  claim if result and move == :pass_season {
+    @history.last() is some(ledger)
+      and @history == old @history + [ledger]
+      and ledger.accounts_for(old @fig, @fig, @land)
+      and ledger.water
+        == rise((old @fig).roots, @land, forecast[old @history.size]).supplied.sum() / 1000
+  }
+
   // Any living root but the trunk can be abandoned. That cuts off all that hangs from it, and no
   // more.
   spec before = (old @fig).roots.all
@@ -100,6 +113,13 @@ pub fn Game.play(edit self, move: Move) -> Bool {
   // No other move kills a root, unless it starves as a season passes.
   claim move is :abandon(_) | :pass_season
     or every at, was in before { @fig.roots.all[at].is_living == was.is_living }
+
+  // Girth is never free, and only thickening spends sugar between seasons.
+  claim if move != :pass_season {
+    @fig.sugar + girth_worth(@fig.roots.all) == old @fig.sugar + girth_worth(before)
+  }
+
+  claim move is :thicken(_) | :pass_season or @fig.sugar == old @fig.sugar
 
   // A move stops just the tips that it's about, and a nudge sends one to its goal.
   spec tips = (old @fig).tips

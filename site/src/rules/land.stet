@@ -60,9 +60,14 @@ pub fn Land.crack_between(self, from: Size, to: Size) -> Crack? {
   @spots[from].cracks.first_where(crack => crack.to == to)
 }
 
+// A toll as the claims read it. This answers for any number, so it leaves no call out of a claim.
+pub spec fn toll_at(spot: Size, land: Land) -> Int {
+  if spot < land.spots.size { land.spots[spot].ground.toll } else { 0 }
+}
+
 pub fn Land.toll(self, spot: Size) -> Int {
   // No ground is free to grow in.
-  claim result == @spots[spot].ground.toll and result > 0
+  claim result == toll_at(spot, self) and result > 0
 
   @spots[spot].ground.toll
 }

@@ -1,5 +1,5 @@
 // The branching network of roots. Each Root is one stretch, which fills one crack.
-import ./land { Crack, Land, trunk_spot }
+import ./land { Crack, Land, toll_at, trunk_spot }
 
 // `bore` is how easily water passes, `upkeep` is in sixths of a unit of sugar each season, and
 // `price` is the sugar that it takes to thicken one stretch to this girth.
@@ -181,7 +181,7 @@ pub spec fn girth_worth(all: [Root]) -> Int {
 }
 
 // The sugar that it took to grow every root there has been.
-pub spec fn Roots.worth(self, land: Land) -> Int { @all.sum(root => land.toll(root.spot)) }
+pub spec fn Roots.worth(self, land: Land) -> Int { @all.sum(root => toll_at(root.spot, land)) }
 
 pub fn Roots.extend(edit self, parent: Size, crack: Crack) -> Size {
   require @is_living(parent)

@@ -1,7 +1,7 @@
 // What a season owes each tip, in the words that the claims use. None of this runs, and it shares
 // nothing with the code that picks a crack but each spot's dampness and toll.
 import ./calendar { Weather }
-import ./land { Crack, Land }
+import ./land { Crack, Land, toll_at }
 import ./roots { Root, is_filled }
 import ./tips { Tip }
 
@@ -16,7 +16,7 @@ pub spec fn Growth.after(self, all: [Root], spent: Int) -> Growth {
   Growth { ..self, all, sugar_left: @sugar_left - spent }
 }
 
-// These three answer for any number, so that a claim needn't say that the land is well made.
+// These two answer for any number, so that a claim needn't say that the land is well made.
 spec fn cracks_from(root: Int, all: [Root], land: Land) -> [Crack] {
   if not 0 <= root < all.size or all[root].spot >= land.spots.size { return [] }
   land.spots[all[root].spot].cracks
@@ -24,10 +24,6 @@ spec fn cracks_from(root: Int, all: [Root], land: Land) -> [Crack] {
 
 spec fn dampness_at(spot: Size, land: Land, weather: Weather) -> Int {
   if spot < land.spots.size { land.spots[spot].dampness(weather) } else { 0 }
-}
-
-spec fn toll_at(spot: Size, land: Land) -> Int {
-  if spot < land.spots.size { land.spots[spot].ground.toll } else { 0 }
 }
 
 // Whether a crack leads from a root to an empty spot, and none leads to a damper one.
