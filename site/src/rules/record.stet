@@ -9,8 +9,19 @@ pub Record is Json
 
 // `land` is the one that the seed carves. A move that isn't possible is skipped.
 pub fn Record.replay(self, land: Land) -> Game {
+  // Each season that was saved passes, unless the game has ended.
+  claim result.history.size <= @moves.count(move => move == :pass_season)
+  claim result.is_over() or result.history.size == @moves.count(move => move == :pass_season)
+
   var game = Game(land)
-  for move in @moves { _ = game.play(move) }
+  for done, move in @moves {
+    spec seasons = @moves[..done].count(made => made == :pass_season)
+
+    invariant game.history.size <= seasons and (game.is_over() or game.history.size == seasons)
+
+    _ = game.play(move)
+  }
+
   game
 }
 
@@ -20,6 +31,14 @@ pub fn Record.can_undo(self) -> Bool { @moves.last() is some(move) and move != :
 pub fn Record.undo(edit self) {
   claim @moves.count(move => move == :pass_season)
     == (old @moves).count(move => move == :pass_season)
+
+  // It drops the last move of this season, if there is one, and leaves the past as it was.
+  claim @seed == old @seed
+  claim if (old @moves).last() is some(last) and last != :pass_season {
+    @moves + [last] == old @moves
+  } else {
+    @moves == old @moves
+  }
 
   if @can_undo() { _ = @moves.pop() }
 }
