@@ -27,7 +27,7 @@ pub fn wither_with_a_tip() -> (Game, List<Move>) {
   (game, moves)
 }
 
-fn choose_moves(player: Player, game: Game) -> List<Move> {
+pub fn choose_moves(player: Player, game: Game) -> List<Move> {
   match player {
     :idle => []
     :shallow => tend_rain_roots(game)
