@@ -1,3 +1,5 @@
+import ./calendar { Weather }
+
 test "a seed always carves the same land, and another seed a different one" {
   expect carve(1) == carve(1)
   expect carve(1) != carve(2)
@@ -26,5 +28,18 @@ test "the rock is damper beside the cave than far from any water" {
   for at in land.spots_of(:rock) {
     if steps.get(at) == 1 { expect land.spots[at].dampness(:drought) > 50 }
     if not steps.has(at) { expect land.spots[at].dampness(:drought) == 0 }
+  }
+}
+
+// A tip waits for the first of its dampest cracks. This is why that never passes up a cheaper one.
+test "cracks that are equally damp from one spot cost the same" (seed: Int, weather: Weather) {
+  land = carve(seed)
+  for spot in land.spots {
+    ends = spot.cracks.map(crack => land.spots[crack.to])
+    for a in ends {
+      expect ends.all(
+        b => a.dampness(weather) != b.dampness(weather) or a.ground.toll == b.ground.toll
+      )
+    }
   }
 }
