@@ -1,7 +1,10 @@
 // The tree and its sugar. Only this file can change how much sugar it holds.
 import ./calendar { Weather }
 import ./land { Land }
-import ./roots { Roots, girth_worth, is_cut_at, stays_in_place, thicker, trunk, upkeep_of }
+import ./roots {
+  Roots, end_dies_alone, girth_worth, is_cut_at, starves_no_more_than_needed, stays_in_place,
+  thicker, trunk, upkeep_of,
+}
 import ./tips { Tip, are_on_living_roots, grow }
 import ./turns { Growth, most_stretches }
 import ./water { drops_in_reach, rise }
@@ -63,8 +66,9 @@ pub spec fn Ledger.accounts_for(self, before: Fig, after: Fig, land: Land) -> Bo
     and after.roots.worth(land) == before.roots.worth(land) + @growth
     and @made == min(@water, before.leaves)
 
-  // No root starves if all can be paid for.
-  is_spared = upkeep_of(before.roots.all) > held or older_roots == before.roots.all
+  // No root starves if all can be paid for, and otherwise no more than need to.
+  is_spared = (upkeep_of(before.roots.all) > held or older_roots == before.roots.all)
+    and starves_no_more_than_needed(before.roots.all, older_roots, held)
   is_within_means and is_paid_in_full and is_spared
 }
 
@@ -114,7 +118,8 @@ fn leaves_after(leaves: Int, spare_water: Int) -> Int {
   (leaves + change).clamp(0, most_leaves)
 }
 
-// Lets the roots that carry least die, the youngest first, until it can pay for the rest.
+// Lets the roots that carry least die, the youngest first, until it can pay for the rest. Only ends
+// are chosen, since rounding can have a stretch carry a drop less than the one beyond it.
 fn Fig.starve_unaffordable(edit self, carried: [Size]) -> Int {
   claim @sugar == old @sugar and @leaves == old @leaves
   claim @roots.all.size == old @roots.all.size and stays_in_place((old @roots).all, @roots.all)
@@ -122,11 +127,15 @@ fn Fig.starve_unaffordable(edit self, carried: [Size]) -> Int {
   claim every tip in @tips { (old @tips).has(tip) }
   claim @tips.sum(most_stretches) <= (old @tips).sum(most_stretches)
   claim if upkeep_of((old @roots).all) <= old @sugar { identical(self, old self) }
+  claim starves_no_more_than_needed((old @roots).all, @roots.all, @sugar)
 
   count_before = @roots.living().size
   while @roots.upkeep() > @sugar {
-    idlest = @roots.living().min_by(at => (carried[at], -at))
-    @cut(idlest else panic("only living roots need upkeep"))
+    idlest =
+      @roots.ends().min_by(at => (carried[at], -at)) else panic("only living roots need upkeep")
+    spec before = @roots
+    @cut(idlest)
+    proof end_dies_alone(before, @roots, idlest)
   }
 
   count_before - @roots.living().size

@@ -70,6 +70,20 @@ test "a fig that has withered can't be tended" {
   expect game.has_subject(move) and game.after(move) is none
 }
 
+test "a branch starves from its end, even if rounding has a stretch above carry a drop less" {
+  var game = Game(carve(1))
+  for move in [
+    Move.reach(33), :pass_season, :thicken(4), :thicken(1), :thicken(3), :pass_season, :thicken(8),
+    :pass_season, :thicken(8), :thicken(9), :thicken(10), :thicken(11), :pass_season, :thicken(7),
+    :pass_season, :thicken(14), :thicken(15), :thicken(16), :rest(18), :pass_season, :thicken(21),
+    :pass_season, :thicken(20), :thicken(21), :thicken(16), :pass_season,
+  ] {
+    expect game.play(move)
+  }
+
+  expect game.history.last()?.starved == 3
+}
+
 test "only living roots count toward the curtain" {
   var game = Game(well())
   expect game.play(:reach(7)) and game.play(:pass_season) and game.curtain() == 0

@@ -144,10 +144,12 @@ fn Model.pass_season(edit self, game: Game) {
   made = min(water, @leaves)
   @sugar += made
 
-  // The roots that carry least starve, and among equals the youngest.
+  // One stretch starves at a time: the end that carries least, and among equals the youngest.
   living_before = @living().size
-  for at in @living().reversed().sorted_by(at => flow.carried[at]) {
-    if @upkeep() > @sugar { @cut(at) }
+  while @upkeep() > @sugar {
+    parents = @living().map(at => @roots[at].parent)
+    ends = @living().filter(at => not parents.has(at))
+    @cut(ends.reversed().sorted_by(at => flow.carried[at])[0])
   }
 
   (starved, upkeep) = (living_before - @living().size, @upkeep())

@@ -115,6 +115,17 @@ pub fn Roots.living(self) -> List<Size> {
   found
 }
 
+// The living roots that no other hangs from.
+pub fn Roots.ends(self) -> List<Size> {
+  claim every at in result {
+    trunk < at < @all.size
+      and @all[at].is_living
+      and every root in @all { not root.is_living or root.parent != at }
+  }
+
+  @living().filter(at => not @all.any(root => root.is_living and root.parent == at))
+}
+
 spec fn are_distinct(roots: [Size]) -> Bool {
   every later in 0..roots.size {
     every earlier in 0..later { roots[earlier] != roots[later] }
@@ -158,6 +169,30 @@ pub spec fn upkeep_of(all: [Root]) -> Int {
   require all.size > 0
 
   (all[1..].sum(sixths_of) + 5) / 6
+}
+
+// Whether starving stopped as soon as it could: with one more of the dead, `sugar` wouldn't be
+// enough.
+pub spec fn starves_no_more_than_needed(before: [Root], after: [Root], sugar: Int) -> Bool {
+  after == before
+    or (after.size == before.size and any at in 1..after.size {
+      before[at].is_living
+        and not after[at].is_living
+        and after[1..].sum(sixths_of) + sixths_of(before[at]) > 6 * sugar
+    })
+}
+
+pub proof fn end_dies_alone(before: Roots, after: Roots, end: Size) {
+  require trunk < end < before.all.size and is_cut_at(before.all, after.all, end)
+  require every root in before.all { not root.is_living or root.parent != end }
+  claim after.all[1..].sum(sixths_of) + sixths_of(before.all[end]) == before.all[1..].sum(sixths_of)
+
+  prove every at in 0..before.all.size {
+    if before.all[at].is_living and at != end { not hangs_from(before.all, at, end) }
+  }
+
+  prove after.all[1..] == before.all[1..end] + [after.all[end]] + before.all[end + 1..]
+  prove before.all[1..] == before.all[1..end] + [before.all[end]] + before.all[end + 1..]
 }
 
 spec fn sixths_of(root: Root) -> Int {
