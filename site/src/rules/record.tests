@@ -1,3 +1,4 @@
+import ./karst { carve }
 import ./samples { well }
 
 test "undo goes back to the start of the season, and no further" {
@@ -30,4 +31,40 @@ test "a move that isn't possible is skipped, and those after it still count" {
   game =
     Record { seed: 0, moves: [:abandon(0), :thicken(99), :abandon(1), :pass_season] }.replay(well())
   expect game.season() == 1 and game.fig.roots.living() == [2, 3, 4]
+}
+
+// If this or the next test fails, a change has altered the games that people have saved.
+test "a game that was saved earlier comes out as it did" {
+  record = json.decode<Record>("""
+    \{"seed":2,"moves":["pass_season",\{"thicken":1},\{"thicken":2},\{"thicken":3},"pass_season",
+    "pass_season",\{"thicken":7},\{"thicken":8},\{"thicken":9},"pass_season",\{"rest":13},
+    "rest_unguided",\{"reach":43},"pass_season","rest_unguided",\{"reach":68},"pass_season",
+    "rest_unguided",\{"reach":79},"pass_season","rest_unguided",\{"reach":104},"pass_season",
+    "rest_unguided",\{"reach":143},"pass_season",\{"reach":140},"pass_season",\{"reach":137},
+    "pass_season",\{"thicken":29},\{"abandon":14},\{"reach":134},\{"call_off":134},
+    \{"nudge":[2,11]},"pass_season","pass_season","pass_season","pass_season"]}
+    """)
+  game = record.replay(carve(record.seed))
+  expect game.history.map(ledger => ledger.water)
+    == [13, 29, 20, 10, 43, 53, 14, 1, 44, 53, 32, 19, 52, 22, 9]
+  expect (game.fig.sugar, game.fig.leaves, game.fig.roots.living().size, game.curtain())
+    == (64, 23, 39, 3)
+}
+
+// A number that changes if any spot's ground or seep does, or any crack.
+fn fingerprint(land: Land) -> Int {
+  var total = 0
+  for spot in land.spots {
+    parts = spot.cracks.flat_map(crack => [crack.to, crack.length])
+    for part in [Int(spot.ground), spot.layer, spot.seep] + parts.map(n => Int(n)) {
+      total = (31 * total + part) % 1_000_000_007
+    }
+  }
+
+  total
+}
+
+test "a seed carves the land that it always has" {
+  expect [2, 1000, 987_654_321].map(seed => fingerprint(carve(seed)))
+    == [775551438, 202042965, 249769069]
 }
