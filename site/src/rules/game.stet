@@ -92,8 +92,7 @@ pub fn Game.play(edit self, move: Move) -> Bool {
         == rise((old @fig).roots, @land, forecast[old @history.size]).supplied.sum() / 1000
   }
 
-  // Any living root but the trunk can be abandoned. That cuts off all that hangs from it, and no
-  // more.
+  // Any living root but the trunk can be abandoned. That cuts off just what hangs from it.
   spec before = (old @fig).roots.all
   claim if move is :abandon(root) {
     result == (not old @is_over() and root != trunk and not is_cut_off(before, root))

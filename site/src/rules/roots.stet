@@ -190,9 +190,6 @@ pub proof fn end_dies_alone(before: Roots, after: Roots, end: Size) {
   prove every at in 0..before.all.size {
     if before.all[at].is_living and at != end { not hangs_from(before.all, at, end) }
   }
-
-  prove after.all[1..] == before.all[1..end] + [after.all[end]] + before.all[end + 1..]
-  prove before.all[1..] == before.all[1..end] + [before.all[end]] + before.all[end + 1..]
 }
 
 spec fn sixths_of(root: Root) -> Int {
@@ -244,7 +241,6 @@ pub fn Roots.cut(edit self, cut: Size) {
   spec before = @all
   prove every at in 0..cut { not hangs_from(before, at, cut) }
   for at in cut..@all.size {
-    invariant @all.size == before.size
     invariant every other, was in before {
       @all[other] == Root {
         ..was,

@@ -49,17 +49,11 @@ fn ways_to(goal: Size, roots: Roots, land: Land) -> Map<Size, List<Size>> {
   waiting.push_back([goal])
   while waiting.pop_front() is some(course) {
     invariant every queued in waiting { queued.last() == goal }
-    invariant every _, found in ways { found.last() == goal }
 
     first = course[0]
     if not open.has(first) { continue }
     if ways.get(first) is some(best) and cost_of(best, land) <= cost_of(course, land) { continue }
-    for crack in land.spots[first].cracks {
-      invariant every queued in waiting { queued.last() == goal }
-
-      waiting.push_back([crack.to] + course)
-    }
-
+    for crack in land.spots[first].cracks { waiting.push_back([crack.to] + course) }
     ways[first] = course
   }
 

@@ -2,7 +2,7 @@
 import ./calendar { Weather }
 import ./land { Crack, Land }
 import ./roots { Root, Roots }
-import ./turns { growth_from, is_boxed_in, most_stretches, turn_stays_fair, work_stays_done }
+import ./turns { growth_from, is_boxed_in, most_stretches }
 
 // How many cracks a guided tip can grow along in a season. An unguided one takes just one.
 pub const guided_pace = 2
@@ -52,6 +52,7 @@ fn Tip.advance(edit self, edit roots: Roots, sugar: Int, land: Land, weather: We
     }
   }
 
+  // These say the same in the words of a whole season, for `grow`.
   spec start = growth_from((old roots).all, sugar, land, weather)
   claim start.leads_to(start.after(roots.all, result))
   claim if not old @is_guided() {
@@ -127,6 +128,8 @@ pub fn grow(
   claim 0 <= result <= sugar
   claim roots.worth(land) == (old roots).worth(land) + result
   claim roots.all.starts_with((old roots).all)
+
+  // Every unguided tip has its turn, and nothing grows but the tips.
   spec start = growth_from((old roots).all, sugar, land, weather)
   claim start.after(roots.all, result).serves_every_tip(old tips, tips)
   claim start.after(roots.all, result).is_all_from(old tips)
@@ -135,8 +138,7 @@ pub fn grow(
   spec queue = tips
   var spent = 0
   for turn, edit tip in tips {
-    invariant tips.size == queue.size
-      and every later in turn..queue.size { tips[later] == queue[later] }
+    // A later tip can't take the crack that an earlier one waits for, since it can't pay either.
     invariant every done in 0..turn {
       if queue[done].course.size == 0 {
         tips[done].course.size == 0
@@ -146,23 +148,7 @@ pub fn grow(
 
     invariant start.after(roots.all, spent).is_all_from(queue[..turn])
 
-    spec so_far = start.after(roots.all, spent)
     spent += tip.take_turn(edit roots, sugar - spent, land, weather)
-    prove every from: Size {
-      every to: Size {
-        if so_far.is_fair_turn(from, to) { start.after(roots.all, spent).is_fair_turn(from, to) }
-      }
-    } by {
-      turn_stays_fair(so_far, start.after(roots.all, spent), from, to)
-    }
-
-    prove every at in 0..so_far.all.size {
-      every earlier in queue {
-        if so_far.is_work_of(at, earlier) { start.after(roots.all, spent).is_work_of(at, earlier) }
-      }
-    } by {
-      work_stays_done(so_far, start.after(roots.all, spent), at, earlier)
-    }
   }
 
   tips = still_growing(tips, roots, land)

@@ -93,28 +93,10 @@ pub spec fn Growth.is_all_from(self, tips: [Tip]) -> Bool {
   }
 }
 
-// Whether `next` is this growth at a later point: roots have only been added, each within its
-// means.
+// Whether `next` is this growth at a later point, which has only added roots that it could pay for.
 pub spec fn Growth.leads_to(self, next: Growth) -> Bool {
   next.all.size >= @all.size
     and next.all[..@all.size] == @all
     and next.sugar_left <= @sugar_left
     and every at in @all.size..next.all.size { toll_at(next.all[at].spot, @land) <= @sugar_left }
-}
-
-// A later tip can't take the crack that an earlier one is waiting for, since it can't pay either.
-pub proof fn turn_stays_fair(growth: Growth, next: Growth, from: Size, to: Size) {
-  require next.first_new == growth.first_new
-    and identical(next.land, growth.land)
-    and next.weather == growth.weather
-  require growth.leads_to(next) and growth.is_fair_turn(from, to)
-  claim next.is_fair_turn(from, to)
-}
-
-pub proof fn work_stays_done(growth: Growth, next: Growth, at: Int, tip: Tip) {
-  require next.first_new == growth.first_new
-    and identical(next.land, growth.land)
-    and next.weather == growth.weather
-  require growth.leads_to(next) and growth.is_work_of(at, tip)
-  claim next.is_work_of(at, tip)
 }
