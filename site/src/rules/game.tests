@@ -18,6 +18,15 @@ test "a second nudge turns the tip, and a second reach adds a shoot" {
   expect game.fig.tips.map(tip => tip.course) == [[4]]
 }
 
+test "of roots that are equally near, an unguided tip goes first, and then the trunk" {
+  // Once its root is abandoned, spot 1 is one crack from the trunk and from the tip in spot 3.
+  var land = well()
+  land.join(1, 3)
+  var game = Game(land)
+  expect game.play(:abandon(1)) and game.route(none, 1)?.root == 3
+  expect game.play(:nudge(3, 4)) and game.route(none, 1)?.root == trunk
+}
+
 test "resting the unguided tips leaves a guided one to grow" {
   var game = Game(well())
   expect game.play(:reach(5))

@@ -12,6 +12,18 @@ test "the cenote and its seep outlast any weather" (weather: Weather) {
   expect Spot { x: 0.0, y: 0.0, ground: :rock, layer: 8, seep: 40 }.dampness(weather) == 40
 }
 
+test "a pocket drains in a drought, rain soaks the shallow rock, and the cave stays damp" {
+  (pocket, rock) = (
+    Spot { x: 0.0, y: 0.0, ground: :pocket },
+    Spot { x: 0.0, y: 0.0, ground: :rock, layer: 3, seep: 18 },
+  )
+  expect Weather.all.map(weather => pocket.dampness(weather)) == [80, 100, 85, 60, 15]
+  expect Weather.all.map(weather => rock.dampness(weather)) == [20, 40, 18, 18, 18]
+  expect Weather.all.all(
+    weather => well().spots[5..].map(spot => spot.dampness(weather)) == [80, 90, 100]
+  )
+}
+
 test "a crack runs both ways, and the ground at each end has its toll" {
   expect well().crack_between(3, 4) == Crack { to: 4, length: 50 }
   expect well().crack_between(4, 3) == Crack { to: 3, length: 50 }

@@ -1,3 +1,4 @@
+import ./land { Spot }
 import ./players { play_through }
 import ./samples { well, well_roots }
 
@@ -15,6 +16,13 @@ test "it goes round by the soil when that's cheaper than the rock" {
   var land = well()
   for (a, b) in [(1, 4), (4, 2), (1, 3), (3, 2)] { land.join(a, b) }
   expect find_route([1], 2, well_roots(1), land)?.course == [3, 2]
+}
+
+test "a tie between courses is always settled the same way, since a saved game has only the goal" {
+  // From spot 1 to spot 4, the two ways round a square cost the same.
+  var land = Land { spots: List.filled(5, Spot { x: 0.0, y: 0.0, ground: :soil }) }
+  for (a, b) in [(0, 1), (1, 2), (1, 3), (2, 4), (3, 4)] { land.join(a, b) }
+  expect find_route([0], 4, Roots(), land)?.course == [1, 2, 4]
 }
 
 test "rock that no root has been near is hidden, and no route crosses it" {

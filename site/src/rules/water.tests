@@ -16,6 +16,12 @@ test "a longer stretch passes less, and a thicker one more" {
   expect rise(roots, well(), :storm).supplied[1] == 2916
   roots.thicken(1)
   expect rise(roots, well(), :storm).supplied[1] == 4375
+
+  // A rope's capacity is 140,000, so it passes 28/29, and a pillar passes 112/113.
+  roots.thicken(1)
+  expect rise(roots, well(), :storm).supplied[1] == 4827
+  roots.thicken(1)
+  expect rise(roots, well(), :storm).supplied[1] == 4955
 }
 
 test "a root in the pool gives nothing once the way to it is cut" {
