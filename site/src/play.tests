@@ -1,7 +1,7 @@
 import json
-import test_tabs { wait }
+import test_tabs { BrowserTab, wait }
 import ./rules/players { play_through }
-import ./steps { open_game, saved_moves }
+import ./steps { click_spot, far_left, left_tip, open_game, saved_moves }
 
 with test_tabs
 
@@ -11,4 +11,40 @@ test "a tab that slept on an old ending can't plant over the fig that's been rai
   tab.store(:local, "game", json.encode(elsewhere), is_heard: false)
   tab.click("Plant on new ground")
   expect saved_moves(tab) == elsewhere.moves
+}
+
+// Each way that the page changes the saved game.
+type Change = nudge | abandon | rest_tips | undo | pass_season | start_over | try_again
+
+fn Change.make(self, tab: BrowserTab) {
+  match self {
+    :nudge => click_spot(tab, far_left)
+    :abandon => {
+      if not tab.is_visible("Abandon") { click_spot(tab, left_tip) }
+      tab.click("Abandon")
+    }
+    :rest_tips => tab.click("Rest tips")
+    :undo => tab.click("Undo")
+    :pass_season => tab.click("Let the season pass")
+    :start_over => for button in ["Start over", "Give it up"] { tab.click(button) }
+    :try_again => tab.click("Try this ground again")
+  }
+
+  wait(1s)
+}
+
+test "a tab only changes the game that it shows, and catches up if it's behind" {
+  set_time_limit(120s)
+  change = each(Change.all)
+  tab = open_game(
+    moves: if change == :try_again { play_through(:idle, 2).1 } else { [:thicken(2)] }
+  )
+  elsewhere = json.encode(Record { seed: 2, moves: [:thicken(2), :pass_season, :thicken(3)] })
+  tab.store(:local, "game", elsewhere, is_heard: false)
+  change.make(tab)
+  expect tab.stored(:local, "game") == elsewhere and tab.is_visible("Year 1 · Storms")
+
+  if change == :try_again { return }
+  change.make(tab)
+  expect tab.stored(:local, "game") != elsewhere
 }
