@@ -53,13 +53,20 @@ test "a save that's damaged or impossible starts a fresh tree" {
   tab.store(:local, "game", "\{not json")
   tab.reload()
   expect gauges(tab)[4] == "14"
+  pass_season(tab)
+  expect tab.is_visible("Year 1 · Storms")
 }
 
-test "the game goes on when it can't be saved" {
+test "the game goes on when it can't be saved, and is saved whole once it can be" {
   tab = open_game()
   tab.set_storage_full(true)
   pass_season(tab)
   expect tab.is_visible("Year 1 · Storms")
+  pass_season(tab)
+  tab.set_storage_full(false)
+  pass_season(tab)
+  tab.reload()
+  expect tab.is_visible("Year 1 · Dry season")
 }
 
 test "random clicks and keys never break the page" {

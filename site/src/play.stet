@@ -1,5 +1,6 @@
 // The game that's being played, which is saved after every move.
 import storage
+import widgets/toasts
 import ./rules/game { Move }
 import ./rules/karst { carve }
 import ./rules/record { Record }
@@ -17,14 +18,32 @@ pub live can_undo = @saved.value.can_undo()
 // The game as it will be when this season has passed. The forecast is read from it, so it's exact.
 pub live next = @game.after(:pass_season)
 
-// Returns false if the move isn't possible.
-pub fn make(move: Move) -> ignorable Bool {
-  if @game.after(move) is none { return false }
-  @saved.change(it => it.moves.push(move))
-  true
+// Every change is saved here. A tab that has slept misses what others save, and mustn't act on a
+// game that its player hasn't seen.
+fn save(record: Record) {
+  shown = copy @saved.value
+  was_behind = @saved.change(it => {
+    if it != shown { return true }
+    it = record
+    false
+  })
+
+  if was_behind {
+    toasts.show("The game has moved on in another tab. Here it is as it stands.")
+  }
 }
 
-pub fn undo() { @saved.change(it => it.undo()) }
+// A move that isn't possible does nothing.
+pub fn make(move: Move) {
+  if @game.after(move) is none { return }
+  save(Record { seed: @seed, moves: @saved.value.moves + [move] })
+}
+
+pub fn undo() {
+  var record = copy @saved.value
+  record.undo()
+  save(record)
+}
 
 pub action pass_season() {
   skip if running
@@ -35,4 +54,4 @@ pub action pass_season() {
   await sleep(400ms)
 }
 
-pub fn begin(new_seed: Int) { @saved.set(Record { seed: new_seed }) }
+pub fn begin(new_seed: Int) { save(Record { seed: new_seed }) }

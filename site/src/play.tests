@@ -11,6 +11,7 @@ test "a tab that slept on an old ending can't plant over the fig that's been rai
   tab.store(:local, "game", json.encode(elsewhere), is_heard: false)
   tab.click("Plant on new ground")
   expect saved_moves(tab) == elsewhere.moves
+  expect tab.is_visible("The game has moved on in another tab. Here it is as it stands.")
 }
 
 // Each way that the page changes the saved game.
