@@ -19,6 +19,16 @@ test "a click sends the nearest tip there, and a second click calls it off" {
   expect budget(tab)[2] == "−8"
 }
 
+test "a nudge can be called off after another root has beaten it to its goal" {
+  // The left tip wanders into the goal, while the right one is still on its way.
+  goal = left_tip - 1
+  tab = open_game(moves: [:nudge(right_root, goal), :pass_season])
+  click_spot(tab, goal)
+  expect saved_moves(tab).last() == :call_off(goal)
+  click_spot(tab, goal)
+  expect tab.is_visible("A thread in soil")
+}
+
 test "a drag nudges the root that it began on, even if another is nearer" {
   tab = open_game()
   drag(tab, right_tip, far_left)
