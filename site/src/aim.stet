@@ -34,6 +34,11 @@ pub fn spot_near(game: Game, place: Point) -> Size? {
 
 // Growth starts at the root `from` if that has a way to the spot, and otherwise at the nearest.
 pub fn aim_at(game: Game, spot: Size, from: Size?) -> Aim {
+  // Each nudge can be called off at its goal, and a living root can be chosen anywhere else.
+  spec is_goal = any tip in game.fig.tips { tip.course.last() == spot }
+  claim (result is :call_off) == is_goal
+  claim (result is :choose(_)) == (not is_goal and game.fig.roots.fills(spot))
+
   if game.fig.roots.ending_at(spot) is some(root) { return :choose(root) }
   if game.has_subject(:call_off(spot)) { return :call_off }
   if from is some(root) and game.route(root, spot) is some(route) {
