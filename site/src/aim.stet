@@ -39,8 +39,8 @@ pub fn aim_at(game: Game, spot: Size, from: Size?) -> Aim {
   claim (result is :call_off) == is_goal
   claim (result is :choose(_)) == (not is_goal and game.fig.roots.fills(spot))
 
-  if game.fig.roots.ending_at(spot) is some(root) { return :choose(root) }
   if game.has_subject(:call_off(spot)) { return :call_off }
+  if game.fig.roots.ending_at(spot) is some(root) { return :choose(root) }
   if from is some(root) and game.route(root, spot) is some(route) {
     return :grow(:nudge(root, spot), route)
   }
