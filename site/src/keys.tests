@@ -13,6 +13,13 @@ test "a season can be played from the keyboard" {
   expect saved_moves(tab) == [:thicken(left_root), :nudge(left_root, left_tip - 1), :pass_season]
 }
 
+test "a tip that's been rested can be sent off again from the keyboard" {
+  tab = open_game(moves: [:rest(left_root)])
+  tab.focus(css("canvas"))
+  for key in ["left", "space", "left", "enter"] { tab.press(key) }
+  expect saved_moves(tab).last() == :nudge(left_root, left_tip - 1)
+}
+
 test "Escape drops a drag" {
   tab = open_game()
   point_at(tab, left_tip)
