@@ -1,6 +1,11 @@
-import test_tabs { css, wait }
-import ./rules/players { wither_with_a_tip }
-import ./steps { far_left, left_root, left_tip, open_game, point_at, saved_moves }
+import random
+import test_tabs { BrowserTab, css, wait }
+import ./aim { spot_toward }
+import ./picture/brush { point }
+import ./rules/game { Game }
+import ./rules/land { trunk_spot }
+import ./rules/players { play_through, wither_with_a_tip }
+import ./steps { drag, far_left, left_root, left_tip, open_game, point_at, saved_moves }
 
 with test_tabs
 
@@ -18,6 +23,46 @@ test "a tip that's been rested can be sent off again from the keyboard" {
   tab.focus(css("canvas"))
   for key in ["left", "space", "left", "enter"] { tab.press(key) }
   expect saved_moves(tab).last() == :nudge(left_root, left_tip - 1)
+}
+
+// Presses the fewest arrow keys that take the cursor from one spot to another.
+fn walk(tab: BrowserTab, game: Game, from: Size, to: Size) {
+  var ways = Map<Size, List<Text>>()
+  ways[from] = []
+  while not ways.has(to) {
+    for spot, way in copy ways {
+      for (key, x, y) in [
+        ("left", -1.0, 0.0), ("right", 1.0, 0.0), ("up", 0.0, -1.0), ("down", 0.0, 1.0),
+      ] {
+        next = spot_toward(game, spot, point(x, y)) else continue
+        if not ways.has(next) { ways[next] = way + [key] }
+      }
+    }
+  }
+
+  for key in ways[to] { tab.press(key) }
+}
+
+test "the keys can do whatever a drag can, from any root" {
+  set_time_limit(120s)
+  (game, moves) = play_through(:patient, 2, last_season: 2)
+  tab = open_game(moves: moves)
+  empty_soil = game.land.spots_of(:soil).filter(spot => not game.fig.roots.fills(spot))
+  var rng = random.new(1)
+  for root in game.fig.roots.all {
+    goal = empty_soil[rng.below(empty_soil.size)]
+    drag(tab, root.spot, goal)
+    dragged = saved_moves(tab)
+    expect dragged.size == moves.size + 1
+    for key in ["u", "escape"] { tab.press_in(css("canvas"), key) }
+
+    walk(tab, game, trunk_spot, root.spot)
+    tab.press("space")
+    walk(tab, game, root.spot, goal)
+    tab.press("enter")
+    expect saved_moves(tab) == dragged
+    tab.press("u")
+  }
 }
 
 test "Escape drops a drag" {
