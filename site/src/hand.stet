@@ -11,6 +11,7 @@ data Press { pointer: Int, spot: Size? }
 var cursor: Size? = none
 var press: Press? = none
 var last_chosen: Size? = none
+var is_gripping = false  // Whether the keyboard has hold of the chosen root.
 
 // A root can die while it's chosen or held, so each is looked for again in the game as it is now.
 pub live chosen: Size? = if @last_chosen is some(root)
@@ -27,9 +28,11 @@ live held: Size? = if @press?.spot is some(spot) {
   none
 }
 
-// A nudge starts at the root that's being dragged from, or else at a chosen tip.
+// A nudge starts at the root that's being dragged from or gripped, or else at a chosen tip.
 live source: Size? = if @held is not none {
   @held
+} else if @is_gripping {
+  @chosen
 } else {
   play.game.fig.tips.first_where(tip => tip.root == @chosen)?.root
 }
@@ -71,6 +74,14 @@ pub fn step(across: F64, down: F64) {
   @cursor = spot_toward(play.game, from, brush.point(across, down)) else from
 }
 
+// Space stands in for a drag: it takes hold of a root, and at an empty spot it sends that root.
+pub fn grip() {
+  (spot, _) = @aim else return
+  root = play.game.fig.roots.ending_at(spot) else return act()
+  @last_chosen = root
+  @is_gripping = true
+}
+
 pub fn withdraw() {
   @press = none
   @cursor = none
@@ -85,7 +96,10 @@ pub fn let_go() {
 pub fn act() {
   (spot, intent) = @aim else return let_go()
   match intent {
-    :choose(root) => @last_chosen = root
+    :choose(root) => {
+      @last_chosen = root
+      @is_gripping = false
+    }
     :let_go => @last_chosen = none
     :grow(move, _) => {
       play.make(move)

@@ -5,7 +5,7 @@ import ./picture/brush { point }
 import ./rules/game { Game }
 import ./rules/land { trunk_spot }
 import ./rules/players { play_through, wither_with_a_tip }
-import ./steps { drag, far_left, left_root, left_tip, open_game, point_at, saved_moves }
+import ./steps { drag, far_left, left_root, left_tip, open_game, point_at, right_tip, saved_moves }
 
 with test_tabs
 
@@ -23,6 +23,14 @@ test "a tip that's been rested can be sent off again from the keyboard" {
   tab.focus(css("canvas"))
   for key in ["left", "space", "left", "enter"] { tab.press(key) }
   expect saved_moves(tab).last() == :nudge(left_root, left_tip - 1)
+}
+
+test "Space sends the root that it took hold of, and the next root that's only chosen isn't sent" {
+  tab = open_game(moves: [:rest_unguided])
+  tab.focus(css("canvas"))
+  for key in ["left", "space", "left", "space"] { tab.press(key) }
+  for key in ["escape", "right", "enter", "right", "enter"] { tab.press(key) }
+  expect saved_moves(tab)[1..] == [:nudge(left_root, left_tip - 1), :reach(right_tip + 1)]
 }
 
 // Presses the fewest arrow keys that take the cursor from one spot to another.

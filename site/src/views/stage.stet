@@ -40,7 +40,7 @@ pub view Stage() {
     width="0"
     role="application"
     tabindex="0"
-    aria-label="The ground under the fig. The arrow keys move from spot to spot, and Enter acts."
+    aria-label="The ground under the fig. The arrow keys move from spot to spot, Enter acts, and Space takes hold of a root."
     class.aiming={hand.aim is not none}
     on.pointerdown={hand.put_down(event)}
     on.pointermove={hand.point(event)}
@@ -52,6 +52,7 @@ pub view Stage() {
     on.keydown.up.prevent={hand.step(0.0, -1.0)}
     on.keydown.down.prevent={hand.step(0.0, 1.0)}
     on.keydown.enter={if not event.repeat { hand.act() }}
+    on.keydown.space.prevent={if not event.repeat { hand.grip() }}
     on.mount={await animate(element)}
   ></canvas>
   <p id="caption" class="sr-only" role="status">
