@@ -1,4 +1,4 @@
-import test_tabs { css, wait }
+import test_tabs { css, role, wait }
 import ../rules/players { play_through }
 import ../steps { gauges, open_game, pass_season, saved_moves }
 
@@ -33,6 +33,13 @@ test "a fig that's left alone withers, and the same ground can be tried again" {
   tab.click("Try this ground again")
   expect tab.is_visible("Year 1 · First rains") and saved_moves(tab).is_empty()
   expect tab.stored(:local, "game")?.contains(`"seed":2,`) == true
+}
+
+test "the chart's figures can be read without a mouse" {
+  tab = open_game(moves: play_through(:idle, 2).1)
+  for key in ["tab", "right"] { tab.press(key) }
+  wait(1s)
+  expect tab.texts(role(:tooltip)) == ["Year 1, Storms: 24 water"]
 }
 
 test "starting over asks first, and then carves new ground" {
