@@ -73,6 +73,25 @@ test "the keys can do whatever a drag can, from any root" {
   }
 }
 
+test "the keys can get to everything that has a tooltip, during a game and after it" {
+  set_time_limit(120s)
+  tab = open_game(moves: play_through(:patient, 2, last_season: each(5, 24)).1)
+  var unvisited = tab.bounding_boxes(css("[data-tip]"))
+  tab.focus(css("canvas"))
+
+  // Along each stop of Tab's, it goes from Home to the right for as long as the focus moves.
+  for _ in 0..6 {
+    for key in ["tab", "home"] { tab.press(key) }
+    while tab.count(css("[data-tip]:focus")) == 1 {
+      at = unvisited.find(tab.bounding_box(css(":focus"))) else break
+      _ = unvisited.remove(at)
+      tab.press("right")
+    }
+  }
+
+  expect unvisited.size == 0
+}
+
 test "Escape drops a drag" {
   tab = open_game()
   point_at(tab, left_tip)
