@@ -77,6 +77,7 @@ canvas.aiming { cursor: pointer }
 .almanac li:nth-child(4n):not(:last-child) { margin-right: 5px }
 .almanac .past { opacity: 0.25 }
 .almanac .now { outline: 2px solid var(--bone); outline-offset: 1px }
+.almanac li:focus-visible { opacity: 1; outline: 2px solid var(--sugar); outline-offset: 1px }
 .weather-storm { height: 100%; background: #4b9fdd }
 .weather-rain { height: 82%; background: #62bcd4 }
 .weather-mist { height: 62%; background: #96c4b6 }

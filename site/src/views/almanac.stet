@@ -1,5 +1,6 @@
 // Where the game is in its six years, and when the droughts come.
 import ../rules/calendar { drought_length, forecast, seasons_until_drought, weather_in, year_of }
+import ./bars
 
 fn outlook(season: Size) -> Text {
   wait = seasons_until_drought(season) else return "The droughts are over."
@@ -15,13 +16,18 @@ fn outlook(season: Size) -> Text {
 pub view Almanac(season: Size) {
   <section class="almanac">
     <h2 aria-live="polite">"Year {year_of(season)} · {weather_in(season).label}"</h2>
-    <ol aria-hidden="true">
+    <ol aria-label="The seasons">
       for at, weather in forecast key at {
+        label = "Year {year_of(at)}: {weather.label}"
         <li
+          id="season-{at}"
+          tabindex={if at == season { 0 } else { -1 }}
           class="weather-{weather.name}"
           class.past={at < season}
           class.now={at == season}
-          data-tip="Year {year_of(at)}: {weather.label}"
+          aria-label={label}
+          data-tip={label}
+          on.keydown={bars.move_along(event, "season", at, forecast.size)}
         ></li>
       }
     </ol>

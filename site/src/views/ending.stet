@@ -6,6 +6,7 @@ import ../hand
 import ../play
 import ../rules/calendar { weather_in, year_of }
 import ../rules/game { Game }
+import ./bars
 
 table title(is_alive: Bool, curtain: Int) -> Str {
   false | _      => "The fig has withered"
@@ -100,10 +101,13 @@ view WaterChart(game: Game) {
       weather = weather_in(season)
       label = "Year {year_of(season)}, {weather.label}: {ledger.water} water"
       <li
+        id="water-{season}"
+        tabindex={if season == 0 { 0 } else { -1 }}
         class="weather-{weather.name}"
         style.height="{100.0 * F64(ledger.water) / F64(most)}%"
         aria-label={label}
         data-tip={label}
+        on.keydown={bars.move_along(event, "water", season, game.history.size)}
       ></li>
     }
   </ol>

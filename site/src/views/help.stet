@@ -32,7 +32,7 @@ pub view Help(on.close) {
     </ul>
     <h3>"Keys"</h3>
     <p>
-      "Tab to the picture, and the arrow keys move from spot to spot. Enter clicks. In place of a drag, press Space on a root, and again where it should go."
+      "Tab to the picture, and the arrow keys move from spot to spot. Enter clicks. In place of a drag, press Space on a root, and again where it should go. The arrow keys also go along the calendar."
     </p>
     <shortcuts.Sheet commands={keys.commands}/>
     <button class="primary" on.click={on.close()}>"Back to the fig"</button>
