@@ -46,6 +46,14 @@ test "a tip that can't pay for the rock doesn't hold up one that can pay for the
   expect tips == [Tip { root: 1 }] and roots.fills(1)
 }
 
+test "of two cracks that are equally damp, a tip takes the one that it can pay for" {
+  var land = well(), roots = Roots(), tips: List<Tip> = [Tip { root: 0 }]
+  land.spots[1].ground = :pocket
+  land.spots[2].layer = 0
+  expect land.spots[1].dampness(:rain) == land.spots[2].dampness(:rain)
+  expect grow(edit tips, edit roots, 4, land, :rain) == 2 and roots.fills(2)
+}
+
 test "guided tips are fed first" {
   expect season([Tip { root: 0 }, Tip { root: 0, course: [3] }], 0, 2, :rain) == ([3], 2)
 }
