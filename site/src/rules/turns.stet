@@ -46,11 +46,14 @@ spec fn Growth.took_dampest(self, at: Int) -> Bool {
   is_dampest(Crack { to: root.spot, length: root.length }, root.parent, @all[..at], @land, @weather)
 }
 
-// The only reasons for an unguided tip to stay put.
+// The only reasons for an unguided tip to stay put: it's boxed in, or can pay for no dampest crack.
 spec fn Growth.has_to_wait(self, root: Int) -> Bool {
-  is_boxed_in(root, @all, @land) or any crack in cracks_from(root, @all, @land) {
-    is_dampest(crack, root, @all, @land, @weather) and toll_at(crack.to, @land) > @sugar_left
-  }
+  cracks = cracks_from(root, @all, @land)
+  is_boxed_in(root, @all, @land)
+    or ((any crack in cracks { is_dampest(crack, root, @all, @land, @weather) })
+      and every crack in cracks {
+        if is_dampest(crack, root, @all, @land, @weather) { toll_at(crack.to, @land) > @sugar_left }
+      })
 }
 
 // Whether an unguided tip was right to go from one root to another, or to stay on the same one.
