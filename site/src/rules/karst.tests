@@ -31,7 +31,7 @@ test "the rock is damper beside the cave than far from any water" {
   }
 }
 
-// A tip waits for the first of its dampest cracks. This is why that never passes up a cheaper one.
+// So the price of the ground never decides where a tip goes in a real game.
 test "cracks that are equally damp from one spot cost the same" (seed: Int, weather: Weather) {
   land = carve(seed)
   for spot in land.spots {

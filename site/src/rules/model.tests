@@ -123,10 +123,11 @@ fn Model.grow(edit self, land: Land, season: u8) {
     moved.push(Tip { root, course: tip.course[steps..] })
   }
 
-  // Of cracks that are equally damp, a tip takes the one that's listed first.
+  // Of cracks that are equally damp, a tip takes the cheapest, and then the one that's listed
+  // first.
   for tip in @tips.filter(tip => tip.course.size == 0) {
-    by_dampness =
-      @open_cracks(tip.root, land).sorted_by(crack => -dampness(land.spots[crack.to], season))
+    by_dampness = @open_cracks(tip.root, land)
+      .sorted_by(crack => (-dampness(land.spots[crack.to], season), toll(land.spots[crack.to])))
     grown = if by_dampness.first() is some(crack) { @enter(tip.root, crack, land) } else { none }
     moved.push(Tip { root: grown else tip.root })
   }

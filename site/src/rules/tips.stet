@@ -20,7 +20,8 @@ pub spec fn are_on_living_roots(tips: [Tip], all: [Root]) -> Bool {
   every tip in tips { tip.root < all.size and all[tip.root].is_living }
 }
 
-// The dampest of the cracks that lead from a spot to one that no living root fills.
+// The dampest of the cracks that lead from a spot to one that no living root fills. Among equals,
+// it's the cheapest.
 pub fn dampest_crack(from: Size, roots: Roots, land: Land, weather: Weather) -> Crack? {
   spec cracks = land.spots[from].cracks
   claim (result is none) == (every crack in cracks { roots.fills(crack.to) })
@@ -32,7 +33,7 @@ pub fn dampest_crack(from: Size, roots: Roots, land: Land, weather: Weather) -> 
   }
 
   open = land.spots[from].cracks.filter(crack => not roots.fills(crack.to))
-  open.max_by(crack => land.spots[crack.to].dampness(weather))
+  open.max_by(crack => (land.spots[crack.to].dampness(weather), -land.toll(crack.to)))
 }
 
 // Moves the tip along one crack if `sugar` is enough, and returns what that cost.
