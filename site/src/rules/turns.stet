@@ -75,11 +75,19 @@ pub spec fn Growth.serves_every_tip(self, before: [Tip], after: [Tip]) -> Bool {
   }
 }
 
+// Whether a root fills the whole of a crack that starts where its parent ends.
+spec fn Growth.is_joined(self, at: Int) -> Bool {
+  if not 0 <= at < @all.size { return false }
+  root = @all[at]
+  root.parent < at
+    and cracks_from(root.parent, @all, @land).has(Crack { to: root.spot, length: root.length })
+}
+
 // Whether a new root is one that this tip may grow: on its course, or else in its dampest crack.
 pub spec fn Growth.is_work_of(self, at: Int, tip: Tip) -> Bool {
   if not 0 <= at < @all.size or @all[at].girth != :thread or not @all[at].is_living { return false }
   if tip.course.size > 0 {
-    return any spot in tip.course { spot == @all[at].spot }
+    return @is_joined(at) and any spot in tip.course { spot == @all[at].spot }
   }
 
   @all[at].parent == tip.root and @took_dampest(at)
