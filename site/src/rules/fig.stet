@@ -6,7 +6,7 @@ import ./roots {
   thicker, trunk, upkeep_of,
 }
 import ./tips { Tip, are_on_living_roots, grow }
-import ./turns { Growth, most_stretches }
+import ./turns { Growth, carries_tips_over, most_stretches }
 import ./water { drops_in_reach, rise }
 
 // A fig with fewer leaves than this has died.
@@ -85,6 +85,7 @@ pub fn Fig.live_season(edit self, land: Land, weather: Weather) -> Ledger {
   // Nothing else grows, apart from the guided tips.
   claim @growth_since(before.size, land, weather).serves_every_tip(old @tips, @tips)
   claim @growth_since(before.size, land, weather).is_all_from(old @tips)
+  claim carries_tips_over(old @tips, @tips, @roots.all)
 
   flow = rise(@roots, land, weather)
   (water, thirst) = (flow.water(), @leaves + weather.heat)

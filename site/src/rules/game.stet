@@ -5,6 +5,7 @@ import ./fig { Fig, Ledger }
 import ./land { Land }
 import ./roots { girth_worth, hangs_from, is_cut_at, is_cut_off, stays_in_place, trunk }
 import ./routes { Route, find_route }
+import ./turns { carries_tips_over }
 import ./water { Flow, rise }
 
 // A `root` is a position among the fig's roots, and a `goal` is one among the land's spots.
@@ -120,7 +121,8 @@ pub fn Game.play(edit self, move: Move) -> Bool {
 
   claim move is :thicken(_) | :pass_season or @fig.sugar == old @fig.sugar
 
-  // A move stops just the tips that it's about, and a nudge sends one to its goal.
+  // A move stops just the tips that it's about, and a nudge sends one to its goal. A season
+  // doesn't wake a tip that's been stopped, or forget a nudge.
   spec tips = (old @fig).tips
   claim if result {
     match move {
@@ -136,7 +138,7 @@ pub fn Game.play(edit self, move: Move) -> Bool {
       :abandon(_) => @fig.tips == tips.filter(tip => @fig.roots.all[tip.root].is_living)
       :rest(root) => @fig.tips == tips.filter(tip => tip.root != root)
       :rest_unguided => @fig.tips == tips.filter(tip => tip.is_guided())
-      :pass_season => true
+      :pass_season => carries_tips_over(tips, @fig.tips, @fig.roots.all)
     }
   }
 

@@ -2,7 +2,7 @@
 import ./calendar { Weather }
 import ./land { Crack, Land }
 import ./roots { Root, Roots }
-import ./turns { growth_from, is_boxed_in, most_stretches }
+import ./turns { carries_tips_over, growth_from, is_boxed_in, is_same_tip, most_stretches }
 
 // How many cracks a guided tip can grow along in a season. An unguided one takes just one.
 pub const guided_pace = 2
@@ -66,6 +66,7 @@ fn Tip.advance(edit self, edit roots: Roots, sugar: Int, land: Land, weather: We
   }
 
   claim @course == old @course or (old @is_guided() and @course == (old @course)[1..])
+  claim is_same_tip(old self, self, roots.all)
 
   from = roots.all[@root].spot
   choice = match @course.first() {
@@ -106,6 +107,8 @@ fn Tip.take_turn(edit self, edit roots: Roots, sugar: Int, land: Land, weather: 
     start.after(roots.all, result).is_work_of(at, old self)
   }
 
+  claim is_same_tip(old self, self, roots.all)
+
   if not @is_guided() { return @advance(edit roots, sugar, land, weather) }
   var spent = 0
   for _ in 0..min(guided_pace, @course.size) {
@@ -134,6 +137,7 @@ pub fn grow(
   spec start = growth_from((old roots).all, sugar, land, weather)
   claim start.after(roots.all, result).serves_every_tip(old tips, tips)
   claim start.after(roots.all, result).is_all_from(old tips)
+  claim carries_tips_over(old tips, tips, roots.all)
 
   tips.sort_by(tip => not tip.is_guided())
   spec queue = tips
@@ -148,6 +152,7 @@ pub fn grow(
     }
 
     invariant start.after(roots.all, spent).is_all_from(queue[..turn])
+    invariant every done in 0..turn { is_same_tip(queue[done], tips[done], roots.all) }
 
     spent += tip.take_turn(edit roots, sugar - spent, land, weather)
   }

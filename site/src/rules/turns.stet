@@ -104,6 +104,32 @@ pub spec fn Growth.is_all_from(self, tips: [Tip]) -> Bool {
   }
 }
 
+// Whether `next` is where a season can leave a tip: one stretch on at most, or along its course.
+pub spec fn is_same_tip(tip: Tip, next: Tip, all: [Root]) -> Bool {
+  if next == tip { return true }
+  if next.root >= all.size { return false }
+  if tip.course.size == 0 {
+    return next.course.size == 0 and all[next.root].parent == tip.root
+  }
+
+  steps = tip.course.size - next.course.size
+  1 <= steps <= 2
+    and next.course == tip.course[steps..]
+    and all[next.root].spot == tip.course[steps - 1]
+}
+
+// No tip comes from nowhere, and a nudge on a living root goes on until a root fills its goal.
+pub spec fn carries_tips_over(before: [Tip], after: [Tip], all: [Root]) -> Bool {
+  (every next in after {
+    any tip in before { is_same_tip(tip, next, all) }
+  })
+    and every tip in before {
+      if tip.course.last() is some(goal) and tip.root < all.size and all[tip.root].is_living {
+        is_filled(all, goal) or any next in after { is_same_tip(tip, next, all) }
+      }
+    }
+}
+
 // Whether `next` is this growth at a later point, which has only added roots that it could pay for.
 pub spec fn Growth.leads_to(self, next: Growth) -> Bool {
   next.all.size >= @all.size
