@@ -66,7 +66,8 @@ pub spec fn Ledger.accounts_for(self, before: Fig, after: Fig, land: Land) -> Bo
     and after.roots.worth(land) == before.roots.worth(land) + @growth
     and @made == min(@water, before.leaves)
 
-  // No root starves if all can be paid for, and otherwise no more than need to.
+  // No root starves if all can be paid for, and otherwise what's left couldn't keep the dearest
+  // of the dead.
   is_spared = (upkeep_of(before.roots.all) > held or older_roots == before.roots.all)
     and starves_no_more_than_needed(before.roots.all, older_roots, held)
   is_within_means and is_paid_in_full and is_spared

@@ -3,7 +3,7 @@ import json { Json }
 import ./calendar { Weather, forecast, season_count, weather_in }
 import ./fig { Fig, Ledger }
 import ./land { Land }
-import ./roots { girth_worth, hangs_from, is_cut_at, is_cut_off, stays_in_place, trunk }
+import ./roots { girth_worth, hangs_from, is_cut_at, is_cut_off, stays_in_place, thicker, trunk }
 import ./routes { Route, find_route }
 import ./turns { carries_tips_over }
 import ./water { Flow, rise }
@@ -120,6 +120,12 @@ pub fn Game.play(edit self, move: Move) -> Bool {
   }
 
   claim move is :thicken(_) | :pass_season or @fig.sugar == old @fig.sugar
+
+  // No other move changes a root's girth, and none makes a root thinner.
+  claim every at, was in before {
+    girth = @fig.roots.all[at].girth
+    girth == was.girth or (move is :thicken(_) and girth == thicker(was.girth))
+  }
 
   // A move stops just the tips that it's about, and a nudge sends one to its goal. A season
   // doesn't wake a tip that's been stopped, or forget a nudge.

@@ -171,8 +171,8 @@ pub spec fn upkeep_of(all: [Root]) -> Int {
   (all[1..].sum(sixths_of) + 5) / 6
 }
 
-// Whether starving stopped as soon as it could: with one more of the dead, `sugar` wouldn't be
-// enough.
+// Whether `sugar` wouldn't be enough to keep the dearest of the dead as well. It may be enough for
+// a thinner one that starved first.
 pub spec fn starves_no_more_than_needed(before: [Root], after: [Root], sugar: Int) -> Bool {
   after == before
     or (after.size == before.size and any at in 1..after.size {
