@@ -38,7 +38,7 @@ fn has_root_in(game: Game, ground: Ground) -> Bool {
 // What will go wrong when this season passes, given the game that it leads to.
 pub fn warning_for(next: Game) -> Text? {
   if not next.fig.is_alive() { return "The fig will die this season without more water." }
-  starved = (try next.history.last()).starved
+  starved = (next.history.last() else panic("a season leaves a ledger")).starved
   if starved == 0 { return none }
   "Sugar won't cover the upkeep, so {starved.with_noun("stretch", "stretches")} of root will starve."
 }

@@ -111,7 +111,8 @@ fn open_entrances(edit land: Land, grid: Map<Cell, Size>, edit rng: Rng) {
   ways_down = neighbors(grid, soil_layers - 1, soil_layers)
     .filter(((a, b)) => land.spots[a].ground != land.spots[b].ground)
   for stretch in ways_down.chunks(ways_down.size.ceil_div(entrance_count)) {
-    if rng.choice(stretch) is some((a, b)) { land.join(a, b) }
+    (a, b) = rng.choice(stretch) else panic("no chunk is empty")
+    land.join(a, b)
   }
 }
 

@@ -69,12 +69,10 @@ fn Tip.advance(edit self, edit roots: Roots, sugar: Int, land: Land, weather: We
   claim is_same_tip(old self, self, roots.all)
 
   from = roots.all[@root].spot
-  choice = match @course.first() {
-    some(next) => land.crack_between(from, next)
-    none => dampest_crack(from, roots, land, weather)
+  crack = match @course.first() {
+    some(next) => land.crack_between(from, next) else panic("a course keeps to the cracks")
+    none => dampest_crack(from, roots, land, weather) else return 0
   }
-
-  crack = choice else return 0
 
   // Courses can overlap. A tip that finds its way already grown goes on from there.
   var cost = 0

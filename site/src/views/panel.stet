@@ -10,7 +10,7 @@ import ./tending { ChosenRoot, UnguidedTips }
 
 // `next` is the game as it will be when this season has passed.
 pub view SeasonPanel(game: Game, next: Game) {
-  ledger = next.history.last() else return
+  ledger = next.history.last() else panic("a season leaves a ledger")
 
   <Almanac season={game.season()}/>
   <Gauges game={game} ledger={ledger}/>
