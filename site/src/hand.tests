@@ -78,6 +78,16 @@ test "on a phone, the page fits and a finger nudges a root" {
   expect saved_moves(tab) == [:nudge(right_root, far_right)]
 }
 
+test "lifting one finger doesn't act for another that's still down" {
+  tab = open_game()
+  for (finger, spot) in [(1, far_left), (2, far_right)] {
+    tab.finger_down(css("canvas"), land.spots[spot].x + 400.0, land.spots[spot].y, finger: finger)
+  }
+
+  tab.finger_up(finger: 1)
+  expect saved_moves(tab).is_empty()
+}
+
 test "a click on bare rock lets go of the chosen root, but a right click doesn't" {
   tab = open_game()
   click_spot(tab, left_tip)

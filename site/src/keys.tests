@@ -18,6 +18,27 @@ test "a season can be played from the keyboard" {
   expect saved_moves(tab) == [:thicken(left_root), :nudge(left_root, left_tip - 1), :pass_season]
 }
 
+test "the keys rest and abandon the chosen root" {
+  tab = open_game()
+  tab.focus(css("canvas"))
+  for key in ["left", "enter", "r", "a"] { tab.press(key) }
+  expect saved_moves(tab) == [:rest(left_root), :abandon(left_root)]
+}
+
+test "a key that's held down makes one move" {
+  tab = open_game()
+  tab.focus(css("canvas"))
+  for key in ["left", "left"] { tab.press(key) }
+  for key in ["enter", "n"] {
+    tab.key_down(key)
+    wait(1s)
+    tab.key_repeat(key)
+    tab.key_up(key)
+  }
+
+  expect saved_moves(tab) == [:reach(left_tip - 1), :pass_season]
+}
+
 test "a tip that's been rested can be sent off again from the keyboard" {
   tab = open_game(moves: [:rest(left_root)])
   tab.focus(css("canvas"))

@@ -1,4 +1,5 @@
 import test_tabs { css, role, wait }
+import ../rules/game { Move }
 import ../rules/players { play_through }
 import ../steps { gauges, open_game, pass_season, saved_moves }
 
@@ -33,6 +34,14 @@ test "a fig that's left alone withers, and the same ground can be tried again" {
   tab.click("Try this ground again")
   expect tab.is_visible("Year 1 · First rains") and saved_moves(tab).is_empty()
   expect tab.stored(:local, "game")?.contains(`"seed":2,`) == true
+}
+
+test "a fig that dies in a year's last season died in that year, and new ground is new" {
+  tab = open_game(moves: [:rest_unguided, :abandon(3)] + List.filled(8, Move.pass_season))
+  expect tab.count(css(".chart li")) == 8 and tab.screen().contains("It died in year 2")
+  expect gauges(tab)[2] == "0"
+  tab.click("Plant on new ground")
+  expect tab.stored(:local, "game")?.contains(`"seed":2,`) == false
 }
 
 test "the chart's figures can be read without a mouse" {
