@@ -2,7 +2,7 @@ import test_tabs
 import ./rules/fig { Ledger }
 import ./rules/game { Move }
 import ./rules/players { play_through }
-import ./rules/samples { well }
+import ./rules/samples { blank_ledger, well }
 import ./steps { open_game, pass_season }
 
 test "the advice follows a root on its way down" {
@@ -21,7 +21,7 @@ test "the advice follows a root on its way down" {
 }
 
 test "a warning counts the roots that will starve" {
-  ledger = Ledger { water: 0, thirst: 0, made: 0, upkeep: 0, growth: 0, starved: 3, leaf_change: 0 }
+  ledger = Ledger { ..blank_ledger, starved: 3 }
   expect warning_for(Game { ..Game(well()), history: [ledger] })
     == "Sugar won't cover the upkeep, so 3 stretches of root will starve."
 }

@@ -23,6 +23,10 @@ pub data Ledger {
   growth: Int,
   starved: Int,  // The stretches of root that died because their upkeep couldn't be paid.
   leaf_change: Int,
+
+  // What the fig had at the season's end.
+  leaves: Size,
+  sugar: Int,
 }
 
 pub type Fig {
@@ -78,6 +82,7 @@ pub fn Fig.live_season(edit self, land: Land, weather: Weather) -> Ledger {
   spec before = (old @roots).all
   claim result.accounts_for(old self, self, land)
   claim result.water == rise(old @roots, land, weather).supplied.sum() / 1000
+  claim result.leaves == @leaves and result.sugar == @sugar
 
   // Whatever the network does, sugar never comes from water that no living root is in.
   claim 1000 * result.made <= drops_in_reach(before, land, weather)
@@ -102,7 +107,17 @@ pub fn Fig.live_season(edit self, land: Land, weather: Weather) -> Ledger {
 
   leaf_change = leaves_after(@leaves, water - thirst) - @leaves
   @leaves += leaf_change
-  Ledger { water, thirst, made, upkeep, growth, starved, leaf_change }
+  Ledger {
+    water,
+    thirst,
+    made,
+    upkeep,
+    growth,
+    starved,
+    leaf_change,
+    leaves: @leaves,
+    sugar: @sugar,
+  }
 }
 
 pub spec fn Fig.growth_since(self, first_new: Int, land: Land, weather: Weather) -> Growth {

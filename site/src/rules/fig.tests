@@ -9,8 +9,18 @@ test "a season of storms, worked by hand" {
   var fig = fig_in_well(3, 1)
   fig.guide(3, [4, 5])
   ledger = fig.live_season(well(), :storm)
-  expect ledger
-    == Ledger { water: 15, thirst: 8, made: 8, upkeep: 1, growth: 8, starved: 0, leaf_change: 7 }
+  expect ledger == Ledger {
+    water: 15,
+    thirst: 8,
+    made: 8,
+    upkeep: 1,
+    growth: 8,
+    starved: 0,
+    leaf_change: 7,
+    leaves: 15,
+    sugar: 0,
+  }
+
   expect fig.sugar == 0 and fig.leaves == 15 and fig.roots.living() == [1, 2, 3, 4, 5]
 }
 
@@ -18,8 +28,18 @@ test "upkeep comes before growth" {
   var fig = fig_in_well(3, 5, leaves: 20)
   fig.guide(3, [4])
   ledger = fig.live_season(well(), :drought)
-  expect ledger
-    == Ledger { water: 0, thirst: 29, made: 0, upkeep: 1, growth: 0, starved: 0, leaf_change: -10 }
+  expect ledger == Ledger {
+    water: 0,
+    thirst: 29,
+    made: 0,
+    upkeep: 1,
+    growth: 0,
+    starved: 0,
+    leaf_change: -10,
+    leaves: 10,
+    sugar: 4,
+  }
+
   expect fig.sugar == 4
 }
 

@@ -89,6 +89,8 @@ pub fn Game.play(edit self, move: Move) -> Bool {
     @history.last() is some(ledger)
       and @history == old @history + [ledger]
       and ledger.accounts_for(old @fig, @fig, @land)
+      and ledger.leaves == @fig.leaves
+      and ledger.sugar == @fig.sugar
       and ledger.water
         == rise((old @fig).roots, @land, forecast[old @history.size]).supplied.sum() / 1000
   }

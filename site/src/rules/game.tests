@@ -1,6 +1,6 @@
 import ./karst { carve }
 import ./players { wither_with_a_tip }
-import ./samples { well }
+import ./samples { blank_ledger, well }
 import ./tips { Tip }
 
 test "a seedling has three roots with tips, and sugar to start on" {
@@ -68,9 +68,8 @@ test "once the last season has passed, every kind of move is refused" {
     :pass_season,
   )
 
-  ledger = Ledger { water: 0, thirst: 0, made: 0, upkeep: 0, growth: 0, starved: 0, leaf_change: 0 }
-  expect Game { ..game, history: List.filled(23, ledger) }.after(move) is not none
-  expect Game { ..game, history: List.filled(24, ledger) }.after(move) is none
+  expect Game { ..game, history: List.filled(23, blank_ledger) }.after(move) is not none
+  expect Game { ..game, history: List.filled(24, blank_ledger) }.after(move) is none
 }
 
 test "a fig that has withered can't be tended" {

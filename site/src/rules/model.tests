@@ -179,6 +179,8 @@ fn Model.pass_season(edit self, game: Game) {
     growth: for_growth - @sugar,
     starved,
     leaf_change,
+    leaves: @leaves,
+    sugar: @sugar,
   })
 }
 

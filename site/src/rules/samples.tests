@@ -1,5 +1,18 @@
+import ./fig { Ledger }
 import ./land { Land, Spot }
 import ./roots { Roots }
+
+pub const blank_ledger = Ledger {
+  water: 0,
+  thirst: 0,
+  made: 0,
+  upkeep: 0,
+  growth: 0,
+  starved: 0,
+  leaf_change: 0,
+  leaves: 0,
+  sugar: 0,
+}
 
 // A land that's small enough to work out by hand. Every crack is 50 long.
 //
