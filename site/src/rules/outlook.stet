@@ -1,0 +1,34 @@
+// The rest of the game, if the player lets this season pass and then only rests the unguided tips.
+// Those tips take just one more crack, and courses keep to known spots, so no root in the outlook
+// enters rock that's hidden.
+import ./fig { Ledger }
+import ./game { Game }
+
+// `fewest_leaves` leaves out the seasons that have already passed.
+pub type Verdict = dies(season: Size) | lives(curtain: Int, fewest_leaves: Size)
+
+// `seasons` has a ledger for each season that has passed, and then for each that's still to come.
+pub data Outlook { seasons: List<Ledger>, verdict: Verdict }
+
+// One season of the outlook, and the start of the next. There may be no tips to rest.
+fn coast(edit game: Game) {
+  _ = game.play(:pass_season)
+  _ = game.play(:rest_unguided)
+}
+
+pub fn outlook_of(game: Game) -> Outlook {
+  require not game.is_over()
+
+  var end = game
+  while not end.is_over() { coast(edit end) }
+
+  to_come = end.history[game.season()..]
+  verdict: Verdict = if end.fig.is_alive() {
+    fewest = to_come.map(ledger => ledger.leaves).min() else panic("this season is still to come")
+    :lives(end.curtain(), fewest)
+  } else {
+    :dies(end.season() - 1)
+  }
+
+  Outlook { seasons: end.history, verdict }
+}
