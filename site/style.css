@@ -58,6 +58,8 @@ canvas.aiming { cursor: pointer }
 }
 
 .panel > footer p { width: 100%; color: var(--scorch); font-size: 0.875rem; font-weight: 600 }
+.panel > footer .verdict { color: var(--bone) }
+.panel > footer .lives { color: var(--leaf) }
 .panel > footer button { min-height: 2.75rem }
 .panel > footer .primary { flex: 1 }
 
@@ -175,5 +177,6 @@ canvas.aiming { cursor: pointer }
   .almanac { grid-template-columns: auto 1fr; align-items: center }
   .panel .almanac h2 { margin-right: 0.5rem; font-size: 1.05rem }
   .almanac ol { gap: 2px; height: 1.1rem }
-  .almanac p { display: none }
+  .almanac p { grid-column: 1 / -1 }
+  .almanac .droughts { display: none }
 }

@@ -1,6 +1,8 @@
 // What to tell the player, from where their fig has got to.
+import ./rules/calendar { seasons_a_year, year_of }
 import ./rules/game { Game }
 import ./rules/land { Ground }
+import ./rules/outlook { Verdict }
 
 pub table Advice | title: Str                               | text: Str {
   begin          | "Reach the pool before the long drought" | "Click a blue bead to nudge a root toward it, then let the season pass. Start in the wet soil: water becomes sugar, and sugar becomes roots."
@@ -41,4 +43,13 @@ pub fn warning_for(next: Game) -> Text? {
   starved = (next.history.last() else panic("a season leaves a ledger")).starved
   if starved == 0 { return none }
   "Sugar won't cover the upkeep, so {starved.with_noun("stretch", "stretches")} of root will starve."
+}
+
+const ordinals: List<Text> = ["first", "second", "third", "fourth"]
+
+pub fn describe_verdict(verdict: Verdict) -> Text {
+  match verdict {
+    :dies(season) => "the fig dies in the {ordinals[season % seasons_a_year]} season of year {year_of(season)}"
+    :lives(curtain, leaves) => "the fig lives, with {curtain.with_noun("root", "roots")} in the pool and {leaves} leaves at the fewest"
+  }
 }

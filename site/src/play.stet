@@ -3,6 +3,7 @@ import storage
 import widgets/toasts
 import ./rules/game { Move }
 import ./rules/karst { carve }
+import ./rules/outlook { Outlook, outlook_of }
 import ./rules/record { Record }
 
 // Everyone starts on this land, whose maze is a forgiving one.
@@ -17,6 +18,7 @@ pub live can_undo = @saved.value.can_undo()
 
 // The game as it will be when this season has passed. The forecast is read from it, so it's exact.
 pub live next = @game.after(:pass_season)
+pub live outlook: Outlook? = if @game.is_over() { none } else { outlook_of(@game) }
 
 // Every change is saved here. A tab that has slept misses what others save, and mustn't act on a
 // game that its player hasn't seen.

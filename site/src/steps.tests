@@ -32,6 +32,8 @@ pub fn gauges(tab: BrowserTab) -> List<Text> { tab.texts(css(".gauges dd")) }
 
 pub fn budget(tab: BrowserTab) -> List<Text> { tab.texts(css(".budget dd")) }
 
+pub fn verdict(tab: BrowserTab) -> Text { tab.texts(css(".verdict")).join("") }
+
 pub fn color_at(tab: BrowserTab, x: F64, y: F64) -> TestColor {
   tab.color_at(css("canvas"), x + 400.0, y)
 }

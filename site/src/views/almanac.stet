@@ -2,7 +2,7 @@
 import ../rules/calendar { drought_length, forecast, seasons_until_drought, weather_in, year_of }
 import ./bars
 
-fn outlook(season: Size) -> Text {
+fn drought_news(season: Size) -> Text {
   wait = seasons_until_drought(season) else return "The droughts are over."
   length = drought_length(season + wait)
   match wait {
@@ -31,10 +31,11 @@ pub view Almanac(season: Size) {
         ></li>
       }
     </ol>
-    <p>{outlook(season)}</p>
+    <p class="droughts">{drought_news(season)}</p>
+    <p>"The outlook assumes that this season passes as it stands, and that you then only rest unguided tips."</p>
   </section>
 }
 
-expect outlook(13) == "A 2-season drought begins next season."
-expect outlook(20) == "The drought has 4 seasons to run."
-expect outlook(7) == "The drought breaks after this season."
+expect drought_news(13) == "A 2-season drought begins next season."
+expect drought_news(20) == "The drought has 4 seasons to run."
+expect drought_news(7) == "The drought breaks after this season."

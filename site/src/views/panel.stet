@@ -1,15 +1,16 @@
 // The panel beside the picture, while a game is going on.
 import icons { Icon }
-import ../advice { advice_for, warning_for }
+import ../advice { advice_for, describe_verdict, warning_for }
 import ../hand
 import ../play
 import ../rules/game { Game }
+import ../rules/outlook { Outlook }
 import ./accounts { Budget, Gauges }
 import ./almanac { Almanac }
 import ./tending { ChosenRoot, UnguidedTips }
 
 // `next` is the game as it will be when this season has passed.
-pub view SeasonPanel(game: Game, next: Game) {
+pub view SeasonPanel(game: Game, next: Game, outlook: Outlook) {
   ledger = next.history.last() else panic("a season leaves a ledger")
 
   <Almanac season={game.season()}/>
@@ -26,6 +27,9 @@ pub view SeasonPanel(game: Game, next: Game) {
   }
   <Budget ledger={ledger} sugar_left={next.fig.sugar}/>
   <footer>
+    <p class="verdict" class.lives={outlook.verdict is :lives(_, _)} role="status">
+      "Outlook: {describe_verdict(outlook.verdict)}."
+    </p>
     if warning_for(next) is some(warning) { <p role="alert">{warning}</p> }
     <button disabled={not play.can_undo} on.click={play.undo()}>
       <Icon name={icons.undo_2}/>"Undo"
