@@ -63,23 +63,37 @@ canvas.aiming { cursor: pointer }
 .panel > footer button { min-height: 2.75rem }
 .panel > footer .primary { flex: 1 }
 
-/* The calendar. A season's bar is as tall as its rain. */
-.almanac p { color: var(--faded); font-size: 0.875rem }
+/* The calendar. Each season has a bar for its leaves, over one that's as tall as its rain. */
+.almanac > p { color: var(--faded); font-size: 0.8rem }
+.calendar { --plot: 3.5rem; --sky: 1.1rem; position: relative; padding-left: 0.7rem }
+.calendar .plot { display: flex; flex-direction: column; justify-content: end; height: var(--plot) }
+.calendar > .plot { position: absolute; inset: 0 0 auto; pointer-events: none }
 
-.almanac ol {
+.lifeline {
   display: flex;
-  align-items: end;
-  gap: 3px;
-  height: 1.6rem;
-  padding: 0;
-  list-style: none;
+  align-items: start;
+  margin-left: 0.7rem;
+  border-top: 1px dashed var(--scorch);
+  color: var(--scorch);
+  font-size: 0.7rem;
+  line-height: 0;
+  text-indent: -0.7rem;
 }
 
-.almanac li { flex: 1; margin: 0; border-radius: 2px }
-.almanac li:nth-child(4n):not(:last-child) { margin-right: 5px }
-.almanac .past { opacity: 0.25 }
-.almanac .now { outline: 2px solid var(--bone); outline-offset: 1px }
-.almanac li:focus-visible { opacity: 1; outline: 2px solid var(--sugar); outline-offset: 1px }
+/* The columns are equal and have no gaps, since a finger's season is worked out from its x. */
+.calendar ol { display: flex; padding: 0; list-style: none; touch-action: pan-y pinch-zoom }
+.calendar li { flex: 1; min-width: 0; margin: 0; border-radius: 2px }
+.calendar li:nth-child(4n + 5) { box-shadow: -1px 0 var(--rule) }
+.calendar .now { outline: 1px solid var(--bone); outline-offset: -0.5px }
+.calendar :is(li:focus-visible, .touched) { outline: 2px solid var(--sugar); outline-offset: 0 }
+.calendar svg { flex: none; align-self: center; color: var(--scorch); stroke-width: 4 }
+.foliage { flex: none; margin: 0 2px; border: 1.5px solid var(--leaf); border-radius: 2px 2px 0 0 }
+.past .foliage { background: var(--leaf) }
+svg + .foliage { border-color: var(--scorch) }
+.sky { display: grid; align-items: end; height: var(--sky); margin: 3px 2px 2px }
+.sky > div { border-radius: 2px }
+.past .sky { opacity: 0.4 }
+.figures { max-width: 18rem; padding: 0.35rem 0.6rem; font-size: 0.8rem; pointer-events: none }
 .weather-storm { height: 100%; background: #4b9fdd }
 .weather-rain { height: 82%; background: #62bcd4 }
 .weather-mist { height: 62%; background: #96c4b6 }
@@ -174,9 +188,7 @@ canvas.aiming { cursor: pointer }
 
   .gauges dd { font-size: 1.15rem }
   .gauges dd + dd { width: 100% }
-  .almanac { grid-template-columns: auto 1fr; align-items: center }
-  .panel .almanac h2 { margin-right: 0.5rem; font-size: 1.05rem }
-  .almanac ol { gap: 2px; height: 1.1rem }
-  .almanac p { grid-column: 1 / -1 }
+  .panel .almanac h2 { font-size: 1.05rem }
+  .calendar { --plot: 2.5rem; --sky: 0.8rem }
   .almanac .droughts { display: none }
 }

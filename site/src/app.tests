@@ -78,6 +78,7 @@ test "in a drought the heat adds to the thirst, and the calendar marks the seaso
   // With its first three roots alone, the fig has had 12, 13, 17, 14, 9, 13, 17 and 11 leaves.
   tab = open_game(moves: [:rest_unguided] + List.filled(7, Move.pass_season))
   expect gauges(tab)[..4] == ["0", "20 needed", "11", "7 will fall"]
-  expect tab.attribute(css(".almanac .now"), "data-tip") == "Year 2: Drought"
+  expect tab.attribute(css(".almanac .now"), "data-tip")
+    == "Year 2: Drought. Outlook: 0 water, 20 needed, ending with 4 leaves and 68 sugar."
   expect tab.count(css(".almanac .past")) == 7
 }

@@ -13,7 +13,7 @@ import ./tending { ChosenRoot, UnguidedTips }
 pub view SeasonPanel(game: Game, next: Game, outlook: Outlook) {
   ledger = next.history.last() else panic("a season leaves a ledger")
 
-  <Almanac season={game.season()}/>
+  <Almanac season={game.season()} outlook={outlook}/>
   <Gauges game={game} ledger={ledger}/>
   if hand.chosen is some(root) {
     <ChosenRoot game={game} at={root}/>

@@ -13,7 +13,8 @@ test "the verdict follows a move, a reload, Undo and another tab" {
     "Outlook: the fig dies in the third season of year 4.",
   )
   tab = open_game()
-  expect verdict(tab) == first and tab.has_text(css(".almanac"), "The outlook assumes")
+  expect verdict(tab) == first
+    and tab.has_text(css(".almanac"), "if this season passes and you then only rest unguided tips")
   expect tab.stored(:local, "game") is none
   tab.click("Rest tips")
   expect verdict(tab) == rested
