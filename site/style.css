@@ -125,10 +125,13 @@ svg + .foliage { border-color: var(--scorch) }
 .advice p, .tending p { color: var(--faded); font-size: 0.85rem }
 
 .deed {
-  flex: none;
-  justify-content: space-between;
+  display: grid;
+  grid-template-columns: auto 1fr;
+  gap: 0 0.5rem;
   width: 100%;
+  height: auto;
   min-height: 2.5rem;
+  padding-block: 0.3rem;
   background: var(--slab);
 }
 
@@ -139,6 +142,15 @@ svg + .foliage { border-color: var(--scorch) }
   font-size: 0.8rem;
   font-weight: 400;
   text-align: end;
+  white-space: normal;
+}
+
+.deed small {
+  grid-column: 1 / -1;
+  color: var(--bone);
+  font-size: 0.8rem;
+  font-weight: 400;
+  text-align: start;
   white-space: normal;
 }
 

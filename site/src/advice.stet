@@ -1,8 +1,8 @@
 // What to tell the player, from where their fig has got to.
 import ./rules/calendar { seasons_a_year, year_of }
-import ./rules/game { Game }
+import ./rules/game { Game, Move }
 import ./rules/land { Ground }
-import ./rules/outlook { Verdict }
+import ./rules/outlook { Verdict, changed_verdict }
 
 pub table Advice | title: Str                               | text: Str {
   begin          | "Reach the pool before the long drought" | "Click a blue bead to nudge a root toward it, then let the season pass. Start in the wet soil: water becomes sugar, and sugar becomes roots."
@@ -52,4 +52,9 @@ pub fn describe_verdict(verdict: Verdict) -> Text {
     :dies(season) => "the fig dies in the {ordinals[season % seasons_a_year]} season of year {year_of(season)}"
     :lives(curtain, leaves) => "the fig lives, with {curtain.with_noun("root", "roots")} in the pool and {leaves} leaves at the fewest"
   }
+}
+
+// What a move would do to the verdict, which is `now` without it.
+pub fn promise_for(game: Game, move: Move, now: Verdict) -> Text? {
+  changed_verdict(game, move, now).map(verdict => "Then {describe_verdict(verdict)}")
 }

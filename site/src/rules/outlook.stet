@@ -2,7 +2,7 @@
 // Those tips take just one more crack, and courses keep to known spots, so no root in the outlook
 // enters rock that's hidden.
 import ./fig { Ledger }
-import ./game { Game }
+import ./game { Game, Move }
 
 // `fewest_leaves` leaves out the seasons that have already passed.
 pub type Verdict = dies(season: Size) | lives(curtain: Int, fewest_leaves: Size)
@@ -31,4 +31,12 @@ pub fn outlook_of(game: Game) -> Outlook {
   }
 
   Outlook { seasons: end.history, verdict }
+}
+
+// The verdict that would follow a move, unless it's `now` again or the move isn't possible.
+pub fn changed_verdict(game: Game, move: Move, now: Verdict) -> Verdict? {
+  require move != :pass_season
+
+  verdict = outlook_of(try game.after(move)).verdict
+  if verdict == now { none } else { verdict }
 }

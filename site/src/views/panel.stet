@@ -16,13 +16,13 @@ pub view SeasonPanel(game: Game, next: Game, outlook: Outlook) {
   <Almanac season={game.season()} outlook={outlook}/>
   <Gauges game={game} ledger={ledger}/>
   if hand.chosen is some(root) {
-    <ChosenRoot game={game} at={root}/>
+    <ChosenRoot game={game} at={root} verdict={outlook.verdict}/>
   } else {
     hint = advice_for(game)
     <section class="advice">
       <h3>{hint.title}</h3>
       <p>{hint.text}</p>
-      <UnguidedTips game={game}/>
+      <UnguidedTips game={game} verdict={outlook.verdict}/>
     </section>
   }
   <Budget ledger={ledger} sugar_left={next.fig.sugar}/>

@@ -1,6 +1,8 @@
 // What can be done to the chosen root. Each button tries its move, and says what would come of it.
+import ../advice { promise_for }
 import ../play
 import ../rules/game { Game }
+import ../rules/outlook { Verdict }
 import ../rules/roots { thicker, trunk }
 import ../rules/water { drops_a_unit, full_pull }
 
@@ -16,7 +18,9 @@ fn thickening_effect(game: Game, root: Size) -> Text {
   price = game.fig.price_to_thicken(root)
   after = game.after(:thicken(root)) else return "Needs {price} sugar"
   girth = thicker(game.fig.roots.all[first].girth)
-  "{price} sugar makes a {girth.name}: +{extra_water(after, game)} water"
+  added = after.fig.roots.upkeep() - game.fig.roots.upkeep()
+  burden = if added > 0 { ", +{added} upkeep" } else { "" }
+  "{price} sugar makes a {girth.name}: +{extra_water(after, game)} water{burden}"
 }
 
 fn abandoning_effect(game: Game, after: Game) -> Text {
@@ -26,7 +30,7 @@ fn abandoning_effect(game: Game, after: Game) -> Text {
   "{lost.with_noun("stretch", "stretches")}: −{extra_water(game, after)} water{saving}"
 }
 
-pub view ChosenRoot(game: Game, at: Size) {
+pub view ChosenRoot(game: Game, at: Size, verdict: Verdict) {
   (root, flow) = (game.fig.roots.all[at], game.flow())
 
   <section class="tending" aria-label="The chosen root" tabindex="-1">
@@ -41,6 +45,7 @@ pub view ChosenRoot(game: Game, at: Size) {
       <Deed
         name="Thicken"
         effect={thickening_effect(game, at)}
+        promise={promise_for(game, :thicken(at), verdict)}
         disabled={game.after(:thicken(at)) is none}
         on.click={play.make(:thicken(at))}
       />
@@ -49,29 +54,39 @@ pub view ChosenRoot(game: Game, at: Size) {
       <Deed
         name="Abandon"
         effect={abandoning_effect(game, after)}
+        promise={promise_for(game, :abandon(at), verdict)}
         on.click={play.make(:abandon(at))}
       />
     }
     if game.has_subject(:rest(at)) {
-      <Deed name="Rest" effect="Its tip stops until you nudge it" on.click={play.make(:rest(at))}/>
+      <Deed
+        name="Rest"
+        effect="Its tip stops until you nudge it"
+        promise={promise_for(game, :rest(at), verdict)}
+        on.click={play.make(:rest(at))}
+      />
     }
   </section>
 }
 
-pub view UnguidedTips(game: Game) {
+pub view UnguidedTips(game: Game, verdict: Verdict) {
   count = game.fig.tips.count(tip => not tip.is_guided())
 
   if count > 0 {
     <Deed
       name="Rest tips"
       effect="Stop {count.with_noun("unguided tip", "unguided tips")} to save sugar"
+      promise={promise_for(game, :rest_unguided, verdict)}
       on.click={play.make(:rest_unguided)}
     />
   }
 }
 
-view Deed(name: Str, effect: Str, ...button) {
-  <button class="deed" aria-label={name} aria-description={effect} ...>
+view Deed(name: Str, effect: Str, promise: Text?, ...button) {
+  description = if promise is some(sequel) { "{effect}. {sequel}" } else { "{effect}" }
+
+  <button class="deed" aria-label={name} aria-description={description} ...>
     <b>{name}</b><span>{effect}</span>
+    if promise is some(sequel) { <small>{sequel}</small> }
   </button>
 }

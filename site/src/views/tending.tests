@@ -1,7 +1,11 @@
 import test_tabs { BrowserTab, css, wait }
+import ../rules/game { Move }
+import ../rules/outlook { left_alone, outlook_of, root_at }
+import ../rules/players { play_through }
 import ../rules/samples { well }
 import ../steps {
   budget, click_spot, color_at, far_left, gauges, land, left_root, left_tip, open_game, pass_season,
+  verdict,
 }
 
 test "a long root's buttons count every stretch that they'd change" {
@@ -36,6 +40,7 @@ test "a tree with no sugar can't thicken" with test_tabs {
   ])
   click_spot(tab, left_tip)
   expect gauges(tab)[4] == "0" and tab.is_disabled("Thicken") and tab.is_visible("Needs 1 sugar")
+  expect promise(tab, "Thicken") is none
 }
 
 // Looks just beside the root's end, where a pillar is wide enough to be and the water's pulse is
@@ -86,4 +91,71 @@ test "a root carries its children's water as well as its own" with test_tabs {
   tab = open_game(moves: [:pass_season])
   click_spot(tab, left_tip)
   expect tab.is_visible("It carries 7.2 water, and feels 80% of the leaves' pull.")
+}
+
+fn promise(tab: BrowserTab, deed: Str) -> Text? {
+  tab.texts(css(".deed[aria-label='{deed}'] small")).first()
+}
+
+test "Rest tips promises an earlier death" with test_tabs {
+  tab = open_game()
+  expect promise(tab, "Rest tips") == "Then the fig dies in the third season of year 4"
+  expect tab.attribute("Rest tips", "aria-description")
+    == "Stop 3 unguided tips to save sugar. Then the fig dies in the third season of year 4"
+}
+
+test "Thicken promises to save the fig and does, and then Abandon promises its death"
+    with test_tabs {
+  tab = open_game(moves: play_through(:patient, 2, last_season: 11).1)
+  expect gauges(tab)[4] == "51"
+    and verdict(tab) == "Outlook: the fig dies in the third season of year 6."
+  click_spot(tab, 143)
+  expect tab.texts(css(".deed span"))[0] == "12 sugar makes a cord: +4.3 water, +2 upkeep"
+  saved = "the fig lives, with 3 roots in the pool and 5 leaves at the fewest"
+  expect promise(tab, "Thicken") == "Then {saved}"
+  tab.click("Thicken")
+  expect verdict(tab) == "Outlook: {saved}."
+  expect tab.attribute(css("#season-23"), "data-tip")
+    == "Year 6: Drought. Outlook: 9 water, 17 needed, ending with 5 leaves and 126 sugar."
+
+  click_spot(tab, 43)
+  expect promise(tab, "Abandon") == "Then the fig dies in the third season of year 6"
+  tab.click("Abandon")
+  expect verdict(tab) == "Outlook: the fig dies in the third season of year 6."
+}
+
+test "each button leaves the verdict that it promised, or the same one if it promised none"
+    with test_tabs {
+  set_time_limit(120s)
+  tab = open_game()
+  var kept = 0, changed = 0
+  for deed in ["Thicken", "Abandon", "Rest"] {
+    for root in left_alone(0).fig.roots.all[1..] {
+      tab.press("escape")
+      click_spot(tab, root.spot)
+      (before, promised) = (verdict(tab), promise(tab, deed))
+      tab.click(deed)
+      if promised is some(text) {
+        expect verdict(tab) != before and verdict(tab) == "{text.replace("Then", "Outlook:")}."
+        changed += 1
+      } else {
+        expect verdict(tab) == before
+        kept += 1
+      }
+
+      tab.click("Undo")
+    }
+  }
+
+  expect kept > 0 and changed > 0
+}
+
+test "Rest promises an earlier death only when stopping the tip would bring one" with test_tabs {
+  tab = open_game(moves: List.filled(3, Move.pass_season))
+  click_spot(tab, 3)
+  expect promise(tab, "Rest") == "Then the fig dies in the fourth season of year 4"
+  tab.click("Rest")
+  expect verdict(tab) == "Outlook: the fig dies in the fourth season of year 4."
+  click_spot(tab, 10)
+  expect tab.is_visible("Rest") and promise(tab, "Rest") is none
 }
