@@ -186,6 +186,8 @@ svg + .foliage { border-color: var(--scorch) }
     background: linear-gradient(#0f181ab0, #0f181a00);
   }
 
+  /* A caption of several rows needs the sky. */
+  .game:has(.aiming) .panel > header:not(:focus-within) { opacity: 0 }
   .panel > header > * { color: white }
   .panel > footer { padding: 0.4rem 0 0.6rem }
   .panel > section { gap: 0.3rem }

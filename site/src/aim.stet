@@ -1,10 +1,11 @@
 // What the pointer is on, and what a click there would do.
+import ./advice { promise_for }
 import ./picture/brush { Point, place_of }
 import ./picture/strands { strands_of }
 import ./rules/game { Game, Move }
+import ./rules/outlook { Verdict, Wait, wait_for }
 import ./rules/roots { trunk }
 import ./rules/routes { Route, known_spots }
-import ./rules/tips { guided_pace }
 
 // How far from a spot a click may land.
 const grasp = 36.0
@@ -49,17 +50,45 @@ pub fn aim_at(game: Game, spot: Size, from: Size?) -> Aim {
   :grow(:reach(spot), route)
 }
 
-pub fn Aim.caption(self) -> Text {
-  match self {
+// `promise` is what the click would do to the verdict, if anything.
+pub data Caption { title: Text, promise: Text?, detail: Text }
+
+// This plays out the outlook, which is too slow to do for each frame.
+pub fn Aim.caption(self, game: Game, spot: Size, verdict: Verdict) -> Caption {
+  title: Text = match self {
     :choose(root) => if root == trunk { "Choose the trunk" } else { "Choose this root" }
-    :grow(_, route) => "Grow here: {route.cost} sugar, {route.course.size.ceil_div(guided_pace).with_noun("season", "seasons")}"
+    :grow(move, route) => {
+      nudged = game.after(move) else panic("a nudge that has a route can be made")
+      "Grow here: {route.cost} sugar, {describe_wait(wait_for(nudged, spot))}"
+    }
     :let_go => "Let go"
     :call_off => "Call off this nudge"
     :out_of_reach => "No known crack leads here"
   }
+
+  promise = match self {
+    :grow(move, _) => promise_for(game, move, verdict)
+    :call_off => promise_for(game, :call_off(spot), verdict)
+    :choose(_) | :let_go | :out_of_reach => none
+  }
+
+  Caption { title, promise, detail: describe_spot(game, spot) }
 }
 
-pub fn describe_spot(game: Game, at: Size) -> Text {
+pub fn Caption.spoken(self) -> Text {
+  if @promise is some(promise) { "{@title}. {promise}. {@detail}." } else { "{@title}. {@detail}." }
+}
+
+fn describe_wait(wait: Wait) -> Text {
+  match wait {
+    :seasons(count) => count.with_noun("season", "seasons")
+    :root_starves => "but its root starves before it gets there"
+    :fig_dies => "but the fig dies before it gets there"
+    :game_ends => "but the game ends before it gets there"
+  }
+}
+
+fn describe_spot(game: Game, at: Size) -> Text {
   spot = game.land.spots[at]
   "In {spot.ground.label}, {spot.dampness(game.weather())}% damp"
 }

@@ -1,12 +1,39 @@
 import ./picture/brush { point }
-import ./rules/players { play_through }
+import ./rules/game { Move }
+import ./rules/outlook { left_alone, outlook_of, root_at }
+import ./rules/players { Player, play_through }
 import ./rules/samples { well }
+
+fn caption_at(game: Game, spot: Size, from: Size? = none) -> Caption {
+  aim_at(game, spot, from).caption(game, spot, outlook_of(game).verdict)
+}
 
 test "a caption gives a route's whole cost and how long it takes" {
   game = Game(well())
-  expect aim_at(game, 4, none).caption() == "Grow here: 5 sugar, 1 season"
-  expect aim_at(game, 6, none).caption() == "Grow here: 13 sugar, 2 seasons"
+  expect caption_at(game, 4).title == "Grow here: 5 sugar, 1 season"
+  expect caption_at(game, 6).title == "Grow here: 13 sugar, 2 seasons"
   expect describe_spot(game, 3) == "In soil, 48% damp"
+}
+
+test "a nudge's wait allows for the sugar that there will be" {
+  expect caption_at(left_alone(0), 3).title == "Grow here: 6 sugar, 2 seasons"
+  game = left_alone(7, then: List.filled(3, Move.thicken(root_at(left_alone(7), 13))))
+  expect caption_at(game, 39).title == "Grow here: 5 sugar, 2 seasons"
+  expect caption_at(game, 44).title
+    == "Grow here: 5 sugar, but its root starves before it gets there"
+}
+
+test "a nudge that the fig or the game won't last for says which" {
+  expect caption_at(left_alone(22), 49).title
+    == "Grow here: 9 sugar, but the fig dies before it gets there"
+
+  // In the last season, a course of three cracks is too long, and the fig's death counts first.
+  for (player, reason) in [(Player.patient, "the game ends"), (Player.shallow, "the fig dies")] {
+    (game, _) = play_through(player, 2, last_season: 23)
+    far = game.land.spots_of(:soil).first_where(spot => game.route(none, spot)?.course.size == 3)
+    title = caption_at(game, far else panic("some soil is that far")).title
+    expect title == "Grow here: 6 sugar, but {reason} before it gets there"
+  }
 }
 
 test "the pointer and the arrow keys can each get to every known spot, and to no hidden one" {

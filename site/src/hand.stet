@@ -1,6 +1,6 @@
 // The player's hand: what it's over, what it has hold of, and the root that it has chosen.
 import widgets/toasts
-import ./aim { Aim, aim_at, spot_near, spot_toward }
+import ./aim { Aim, Caption, aim_at, spot_near, spot_toward }
 import ./picture/brush
 import ./picture/camera { Camera }
 import ./play
@@ -40,6 +40,12 @@ live source: Size? = if @held is not none {
 pub live aim: (Size, Aim)? = if @cursor is some(spot) and not play.game.is_over() {
   is_chosen = @chosen is not none and play.game.fig.roots.ending_at(spot) == @chosen
   (spot, if is_chosen { Aim.let_go } else { aim_at(play.game, spot, @source) })
+} else {
+  none
+}
+
+pub live caption: Caption? = if @aim is some((spot, intent)) and play.outlook is some(outlook) {
+  intent.caption(play.game, spot, outlook.verdict)
 } else {
   none
 }

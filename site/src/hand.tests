@@ -1,7 +1,10 @@
-import test_tabs { css, open_blank_tab }
+import test_tabs { BrowserTab, css, open_blank_tab }
+import ./rules/game { Move }
+import ./rules/outlook { root_at }
+import ./rules/players { play_through }
 import ./steps {
   budget, click_spot, drag, far_left, far_right, land, left_root, left_tip, open_game, point_at,
-  right_root, right_tip, saved_moves,
+  right_root, right_tip, saved_moves, verdict,
 }
 
 with test_tabs
@@ -95,4 +98,43 @@ test "a click on bare rock lets go of the chosen root, but a right click doesn't
   expect tab.is_visible("Thicken")
   tab.click(css("canvas"))
   expect not tab.is_visible("Thicken")
+}
+
+fn caption_in(tab: BrowserTab) -> Text { tab.texts(css("#caption")).join("") }
+
+test "making a nudge and calling it off each give the verdict that their captions promised" {
+  tab = open_game(moves: List.filled(3, Move.pass_season))
+  first = verdict(tab)
+  point_at(tab, 2)
+  expect caption_in(tab)
+    == "Grow here: 2 sugar, 1 season. Then the fig dies in the fourth season of year 4. In soil, 14% damp."
+  expect saved_moves(tab).size == 3 and verdict(tab) == first
+  click_spot(tab, 2)
+  expect verdict(tab) == "Outlook: the fig dies in the fourth season of year 4."
+    and verdict(tab) != first
+
+  // Calling it off stops its tip, which saves no more than the nudge did.
+  expect caption_in(tab) == "Call off this nudge. In soil, 14% damp."
+  click_spot(tab, 2)
+  expect verdict(tab) == "Outlook: the fig dies in the fourth season of year 4."
+}
+
+test "calling off a root that's bound for the pool promises one fewer there" {
+  (game, moves) = play_through(:patient, 2, last_season: 11)
+  tab = open_game(moves: moves + [:thicken(root_at(game, 143))])
+  point_at(tab, 137)
+  expect caption_in(tab).starts_with(
+    "Call off this nudge. Then the fig lives, with 2 roots in the pool and 4 leaves at the fewest."
+  )
+  click_spot(tab, 137)
+  expect verdict(tab)
+    == "Outlook: the fig lives, with 2 roots in the pool and 4 leaves at the fewest."
+}
+
+test "a nudge can be made though the fig will die before it gets there" {
+  tab = open_game(moves: List.filled(22, Move.pass_season))
+  point_at(tab, 49)
+  expect caption_in(tab).starts_with("Grow here: 9 sugar, but the fig dies before it gets there.")
+  click_spot(tab, 49)
+  expect saved_moves(tab).last() == :reach(49)
 }

@@ -1,6 +1,6 @@
 // The marks over the picture that show what's planned, and what a click would do.
 import browser
-import ../aim { Aim, describe_spot }
+import ../aim { Aim, Caption }
 import ../rules/game { Game }
 import ./brush { Pen, Point, dot, glow, line, place_of, point, polygon, ring }
 import ./strands { Strand, width_of }
@@ -8,7 +8,7 @@ import ./strands { Strand, width_of }
 const gold = "#ffd45e"
 const green = "#b5f58a"
 
-pub data Marks { next: Game?, chosen: Size?, aim: (Size, Aim)? }
+pub data Marks { next: Game?, chosen: Size?, aim: (Size, Aim)?, caption: Caption? }
 
 pub fn paint_marks(pen: Pen, game: Game, strands: [Strand], marks: Marks, seconds: F64) {
   next = marks.next else return
@@ -26,13 +26,13 @@ pub fn paint_marks(pen: Pen, game: Game, strands: [Strand], marks: Marks, second
     dot(pen, end, 4.6, if tip.is_guided() { gold } else { green })
   }
 
-  if marks.aim is some((spot, aim)) {
+  if marks.aim is some((spot, aim)) and marks.caption is some(caption) {
     if aim is :grow(_, route) {
       paint_course(pen, game, route.root, route.course, "white", seconds)
     }
 
     ring(pen, place_of(game.land.spots[spot]), 12.0, 1.5, "white")
-    paint_caption(pen, place_of(game.land.spots[spot]), aim.caption(), describe_spot(game, spot))
+    paint_caption(pen, place_of(game.land.spots[spot]), caption)
   }
 }
 
@@ -75,26 +75,54 @@ fn paint_coming_growth(pen: Pen, game: Game, next: Game) {
   }
 }
 
+data Row { text: Text, font: Text, color: Text }
+
+// Breaks text between its words, into rows that are no wider than `room`.
+fn wrap(pen: Pen, text: Str, room: F64, font: Str, color: Str) -> List<Row> {
+  pen.font = font
+  var rows = List<Text>()
+  for word in text.words() {
+    if rows.last() is some(last) and pen.measure_text("{last} {word}").width <= room {
+      rows[rows.size - 1].add(" {word}")
+    } else {
+      rows.push(word)
+    }
+  }
+
+  rows.map(row => Row { text: row, font, color })
+}
+
 // A caption stays the same size on the screen, however small the land is drawn.
-fn paint_caption(pen: Pen, spot: Point, title: Str, detail: Str) {
-  pixel = F64(pen.canvas.width) / F64(pen.canvas.client_width) / pen.get_transform().a
+fn paint_caption(pen: Pen, spot: Point, caption: Caption) {
+  (screen_width, transform) = (F64(pen.canvas.client_width), pen.get_transform())
+  pixel = F64(pen.canvas.width) / screen_width / transform.a
   pen.save()
-  pen.font = "600 13px system-ui, sans-serif"
-  width = max(pen.measure_text(title).width, pen.measure_text(detail).width) + 20.0
-  room = max(380.0 - pixel * width / 2.0, 0.0)
-  pen.translate(spot.x.clamp(-room, room), spot.y - 50.0 - 44.0 * pixel)
+  (widest, small) = (screen_width - 28.0, "12px system-ui, sans-serif")
+  rows = wrap(pen, caption.title, widest, "600 13px system-ui, sans-serif", "#fff6e2")
+    + wrap(pen, caption.promise else "", widest, small, gold)
+    + wrap(pen, caption.detail, widest, small, "#9fd6f5")
+  var width = 0.0
+  for row in rows {
+    pen.font = row.font
+    width = max(width, pen.measure_text(row.text).width + 20.0)
+  }
+
+  height = 12.0 + 16.0 * F64(rows.size)
+  (room, top) = (max(380.0 - pixel * width / 2.0, 0.0), -transform.f / transform.a)
+  pen.translate(spot.x.clamp(-room, room), max(spot.y - 50.0 - height * pixel, top))
   pen.scale(pixel, pixel)
 
   pen.begin_path()
-  pen.round_rect(-width / 2.0, 0, width, 44, [8])
+  pen.round_rect(-width / 2.0, 0, width, height, [8])
   pen.fill_style = "rgb(12 20 22 / 0.85)"
   pen.fill()
 
   pen.text_align = :center
-  pen.fill_style = "#fff6e2"
-  pen.fill_text(title, 0, 19)
-  pen.font = "12px system-ui, sans-serif"
-  pen.fill_style = "#9fd6f5"
-  pen.fill_text(detail, 0, 35)
+  for at, row in rows {
+    pen.font = row.font
+    pen.fill_style = row.color
+    pen.fill_text(row.text, 0, 19 + 16 * at)
+  }
+
   pen.restore()
 }

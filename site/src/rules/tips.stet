@@ -5,7 +5,7 @@ import ./roots { Root, Roots }
 import ./turns { carries_tips_over, growth_from, is_boxed_in, is_same_tip, most_stretches }
 
 // How many cracks a guided tip can grow along in a season. An unguided one takes just one.
-pub const guided_pace = 2
+const guided_pace = 2
 
 // `course` has the spots that the player has nudged the tip toward, nearest first.
 pub data Tip { root: Size, course: List<Size> = [] }

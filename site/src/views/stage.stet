@@ -1,6 +1,5 @@
 // The canvas, and the loop that keeps it up to date.
 import browser
-import ../aim { describe_spot }
 import ../hand
 import ../picture/marks { Marks }
 import ../picture/painter { Painter }
@@ -28,7 +27,7 @@ fn animate(canvas: HTMLCanvasElement) {
       if scene.progress == 1.0 { painter.paint_still(scene) }
     }
 
-    marks = Marks { next: play.next, chosen: hand.chosen, aim: hand.aim }
+    marks = Marks { next: play.next, chosen: hand.chosen, aim: hand.aim, caption: hand.caption }
     painter.paint_frame(scene, marks, if is_calm { 0.0 } else { seconds })
   }
 }
@@ -56,6 +55,6 @@ pub view Stage() {
     on.mount={await animate(element)}
   ></canvas>
   <p id="caption" class="sr-only" role="status">
-    if hand.aim is some((spot, aim)) { "{aim.caption()}. {describe_spot(play.game, spot)}." }
+    if hand.caption is some(caption) { {caption.spoken()} }
   </p>
 }
