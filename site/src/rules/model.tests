@@ -211,7 +211,7 @@ fn expected_after(game: Game, move: Move) -> Model? {
 }
 
 // Any move, about roots that may be dead or missing, and spots near the roots or the tips' goals.
-fn whim(game: Game, edit rng: Rng) -> Move {
+pub fn whim(game: Game, edit rng: Rng) -> Move {
   roots = game.fig.roots.all
   root = if rng.chance(0.5) and rng.choice(game.fig.tips) is some(tip) {
     tip.root

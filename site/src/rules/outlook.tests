@@ -1,6 +1,10 @@
+import random
 import ./game { Move }
 import ./karst { carve }
-import ./players { Player, play_through }
+import ./land { Land }
+import ./model { whim }
+import ./players { Player, choose_moves, play_through }
+import ./routes { known_spots }
 
 // A game on the first land, after some seasons with no move and then some moves.
 pub fn left_alone(seasons: Size, then: List<Move> = []) -> Game {
@@ -57,13 +61,26 @@ test "the last season can kill the fig, and four leaves are enough to outlive it
 
 type Season = Size where it < 24
 
+// A player's game with whims thrown in, which leave it short of sugar and with nudges under way.
+// It stops in the middle of the given season, or of the fig's last.
+fn unruly_game(player: Player, seed: Int, season: Size) -> Game {
+  var game = Game(carve(seed)), rng = random.new(seed)
+  loop {
+    for move in choose_moves(player, game) { _ = game.play(move) }
+    for _ in 0..rng.below(5) { _ = game.play(whim(game, edit rng)) }
+    next = game.after(:pass_season) else panic("the game isn't over")
+    if game.season() == season or next.is_over() { return game }
+    game = next
+  }
+}
+
 test "played as the outlook assumes, every figure comes true" (
   player: Player,
   seed: Int,
-  start: Season,
+  last: Season,
 ) {
-  var (game, _) = play_through(player, seed, last_season: start)
-  if game.is_over() { return }
+  var game = unruly_game(player, seed, last)
+  start = copy game.season()
   outlook = outlook_of(game)
   expect outlook.seasons[..start] == game.history
 
@@ -86,4 +103,109 @@ test "played as the outlook assumes, every figure comes true" (
   expect outlook.verdict is :lives(curtain, fewest)
     and curtain == in_pool
     and leaves.min() == fewest
+}
+
+// The ticket's words, a season at a time. Also gives the first thing that went wrong, if any did.
+fn plain_wait(nudged: Game, goal: Size) -> (Wait, Wait?) {
+  var game = nudged, reasons = List<Wait>()
+  for count in 1..=24 {
+    if count > 1 { _ = game.play(:rest_unguided) }
+    root = game.fig.tips.first_where(tip => tip.course.last() == goal)?.root
+    expect game.play(:pass_season)
+    if game.fig.roots.ending_at(goal) is not none { return (:seasons(count), reasons.first()) }
+    if root is some(at) and not game.fig.roots.all[at].is_living { reasons.push(:root_starves) }
+    if game.fig.leaves < 4 { reasons.push(:fig_dies) }
+    if game.history.size == 24 { reasons.push(:game_ends) }
+    if game.is_over() { break }
+  }
+
+  (reasons[0], reasons[0])
+}
+
+// Tries a nudge toward every seventh spot that a click could send one to, and gives the plain
+// answers.
+fn compare_waits(game: Game, first_goal: Size) -> List<(Wait, Wait?)> {
+  var answers = List<(Wait, Wait?)>()
+  for goal in first_goal..game.land.spots.size by 7 {
+    if game.has_subject(:call_off(goal)) { continue }
+    nudged = game.after(:reach(goal)) else continue
+    plain = plain_wait(nudged, goal)
+    expect wait_for(nudged, goal) == plain.0
+    answers.push(plain)
+  }
+
+  answers
+}
+
+test "a wait is what playing it out gives" (player: Player, seed: Int, season: Season) {
+  _ = compare_waits(unruly_game(player, seed, season), seed.floor_mod(7))
+}
+
+test "that's also so for each kind of wait" {
+  answers = List
+    .filled_by(72, seed => unruly_game(:patient, seed, seed % 24))
+    .flat_map(game => compare_waits(game, 0))
+  for reason in [Wait.root_starves, :fig_dies, :game_ends] { expect answers.has((reason, reason)) }
+  expect answers.any(((wait, _)) => wait is :seasons(count) and count > 4)
+}
+
+test "a goal that another root fills has a wait, though the root that was sent starves" {
+  // The nudge to spot 12 goes by way of spot 11.
+  var game = left_alone(7, then: List.filled(3, Move.thicken(root_at(left_alone(7), 13))))
+  expect game.play(:reach(12)) and game.play(:nudge(root_at(game, 32), 11))
+  expect plain_wait(game, 11) == (:seasons(2), :root_starves) and wait_for(game, 11) == :seasons(2)
+}
+
+// The same game, with its hidden rock either sealed off, or full of water and short cuts.
+fn with_other_rock(game: Game, is_sealed: Bool) -> Game {
+  known = known_spots(game.fig.roots, game.land)
+  var land = Land { spots: game.land.spots }, last_hidden: Size? = none
+  for at in 0..land.spots.size {
+    if is_sealed {
+      land.spots[at].cracks.retain(crack => known.has(at) and known.has(crack.to))
+    }
+
+    if is_sealed or known.has(at) { continue }
+    land.spots[at].ground = :pocket
+    land.spots[at].seep = 100
+    if last_hidden is some(other) { land.join(at, other) }
+    last_hidden = at
+  }
+
+  expect known_spots(game.fig.roots, land) == known
+  Game { ..game, land: Frozen.of(land) }
+}
+
+test "hidden rock changes no outlook, promise or wait" (
+  player: Player,
+  seed: Int,
+  season: Season,
+  is_sealed: Bool,
+) {
+  game = unruly_game(player, seed, season)
+  twin = with_other_rock(game, is_sealed)
+  outlook = outlook_of(game)
+  expect outlook_of(twin) == outlook
+
+  // A nudge to the edge of what's known is the likeliest to give something away.
+  known = known_spots(game.fig.roots, game.land)
+  edge = known.keys().filter(at => game.land.spots[at].cracks.any(crack => not known.has(crack.to)))
+  var rng = random.new(seed)
+  for move in rng.sample(edge, 3).map(goal => Move.reach(goal))
+      + List.filled_by(3, _ => whim(game, edit rng)) {
+    expect changed_verdict(twin, move, outlook.verdict)
+      == changed_verdict(game, move, outlook.verdict)
+    (some(after), some(twin_after)) = (game.after(move), twin.after(move)) else continue
+    expect outlook_of(twin_after) == outlook_of(after)
+    if move is :reach(goal) | :nudge(_, goal) {
+      expect wait_for(twin_after, goal) == wait_for(after, goal)
+    }
+  }
+}
+
+test "that hidden rock would show, if the outlook let the tips wander on" {
+  var (game, _) = play_through(:patient, 2, last_season: 7)
+  var twin = with_other_rock(game, false)
+  for _ in 0..6 { expect game.play(:pass_season) and twin.play(:pass_season) }
+  expect game.history != twin.history
 }
