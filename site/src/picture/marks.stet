@@ -7,6 +7,7 @@ import ./strands { Strand, width_of }
 
 const gold = "#ffd45e"
 const green = "#b5f58a"
+const scorch = "#ff5a3c"
 
 pub data Marks { next: Game?, chosen: Size?, aim: (Size, Aim)?, caption: Caption? }
 
@@ -19,6 +20,9 @@ pub fn paint_marks(pen: Pen, game: Game, strands: [Strand], marks: Marks, second
   }
 
   paint_coming_growth(pen, game, next)
+  for at in game.fig.roots.living() {
+    if not next.fig.roots.is_living(at) { paint_starving(pen, strands[at]) }
+  }
 
   for tip in game.fig.tips {
     end = strands[tip.root].to
@@ -72,6 +76,17 @@ fn paint_coming_growth(pen: Pen, game: Game, next: Game) {
       [head + ahead, head - ahead + ahead.perpendicular(), head - ahead - ahead.perpendicular()],
       color,
     )
+  }
+}
+
+// Crosses out a stretch that will starve when this season passes.
+fn paint_starving(pen: Pen, strand: Strand) {
+  line(pen, strand.path(), 2.4, scorch)
+  middle = strand.at(0.5)
+  for (width, color) in [(7.5, "#1a0d08"), (3.5, scorch)] {
+    for arm in [point(8.0, 8.0), point(8.0, -8.0)] {
+      line(pen, [middle - arm, middle + arm], width, color)
+    }
   }
 }
 

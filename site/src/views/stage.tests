@@ -1,5 +1,7 @@
 import test_tabs { BrowserTab, TestColor, wait }
+import ../picture/strands { strands_of }
 import ../rules/game { Move }
+import ../rules/outlook { left_alone, root_at }
 import ../rules/players { play_through }
 import ../steps {
   click_spot, color_at, far_left, far_right, land, left_tip, open_game, pass_season, right_tip,
@@ -79,4 +81,28 @@ fn leafy_points(first_moves: List<Move>) -> Int {
 test "the crown shows how many leaves there are" {
   // The first fig has 25 leaves, and the second has 7.
   expect leafy_points([]) > leafy_points([:abandon(1), :abandon(2), :abandon(3)]) + 8
+}
+
+// The spots that end the stretches with a cross on them. It looks at the ends of both strokes.
+fn crossed_out(tab: BrowserTab) -> List<Size> {
+  wait(1500ms)
+  game = left_alone(7)
+  strands = strands_of(game)
+  crossed = game.fig.roots.living().filter(at => {
+    middle = strands[at].at(0.5)
+    [-7.0, 7.0].all(across => {
+      color = color_at(tab, middle.x + across, middle.y - 7.0)
+      color.r > 240 and color.g < 110
+    })
+  })
+
+  crossed.map(at => game.fig.roots.all[at].spot).sorted()
+}
+
+test "just the stretches that will starve are crossed out, until Undo saves them" {
+  thicken = Move.thicken(root_at(left_alone(7), 13))
+  tab = open_game(moves: List.filled(7, Move.pass_season) + List.filled(3, thicken))
+  expect crossed_out(tab) == [1, 2, 13, 15, 26, 32]
+  tab.click("Undo")
+  expect crossed_out(tab).is_empty()
 }
