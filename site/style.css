@@ -58,7 +58,7 @@ canvas.aiming { cursor: pointer }
 }
 
 .panel > footer p { width: 100%; color: var(--scorch); font-size: 0.875rem; font-weight: 600 }
-.panel > footer .verdict { color: var(--bone) }
+.panel > footer .verdict { color: var(--bone); font-weight: 500 }
 .panel > footer .lives { color: var(--leaf) }
 .panel > footer button { min-height: 2.75rem }
 .panel > footer .primary { flex: 1 }
@@ -174,24 +174,29 @@ svg + .foliage { border-color: var(--scorch) }
 .help h2 { font-family: var(--font-heading); outline: none }
 .help ul { display: grid; gap: 0.5rem; padding: 0; list-style: none }
 
-/* On a phone the picture goes on top, and the panel scrolls under it with the gauges first. */
-@media (max-width: 50rem) and (orientation: portrait) {
-  .game { grid-template: min(130vw, 60dvh) minmax(0, 1fr) / minmax(0, 1fr); height: 100dvh }
-  .panel { gap: 0.7rem; padding: 0.6rem 0.75rem 0; border-left: 0 }
+@media (max-height: 50rem) {
+  .panel { gap: 0.7rem; padding-top: 0.6rem }
+}
 
-  .panel > header {
-    position: fixed;
-    inset: 0 0 auto;
-    padding: 0 0.25rem 0.5rem 0.75rem;
-    background: linear-gradient(#0f181ab0, #0f181a00);
+/* Where the panel is short, it scrolls, with the chosen root's buttons first and then the gauges. */
+@media (max-width: 50rem) and (orientation: portrait), (max-height: 40rem) {
+  .panel { gap: 0.5rem; padding: 0.5rem 0.75rem 0 }
+  .panel > header { order: -3 }
+  .tending { order: -2 }
+  .tending p { order: 1 }
+  .panel > .gauges { order: -1 }
+  .panel > section { gap: 0.25rem }
+
+  .panel > footer {
+    gap: 0.25rem 0.5rem;
+    margin-top: 0;
+    padding: 0.35rem 0 0.5rem;
+    box-shadow: 0 -1px var(--rule);
   }
 
-  /* A caption of several rows needs the sky. */
-  .game:has(.aiming) .panel > header:not(:focus-within) { opacity: 0 }
-  .panel > header > * { color: white }
-  .panel > footer { padding: 0.4rem 0 0.6rem }
-  .panel > section { gap: 0.3rem }
-  .panel > .ending { padding: 0; border: 0 }
+  .panel > footer p { font-size: 0.8rem; line-height: 1.2 }
+  .deed { padding: 0.2rem 0.5rem; line-height: 1.2 }
+  .deed :is(span, small) { font-size: 0.75rem }
 
   .gauges > div {
     display: flex;
@@ -204,5 +209,27 @@ svg + .foliage { border-color: var(--scorch) }
   .gauges dd + dd { width: 100% }
   .panel .almanac h2 { font-size: 1.05rem }
   .calendar { --plot: 2.5rem; --sky: 0.8rem }
+}
+
+/* On an upright phone the picture goes on top, and leaves room for two buttons and the footer. */
+@media (max-width: 50rem) and (orientation: portrait) {
+  .game {
+    grid-template: min(130vw, 60dvh, max(100dvh - 18.5rem, 50dvh)) minmax(0, 1fr) / minmax(0, 1fr);
+    height: 100dvh;
+  }
+
+  .panel { border-left: 0 }
+
+  .panel > header {
+    position: fixed;
+    inset: 0 0 auto;
+    padding: 0 0.25rem 0.5rem 0.75rem;
+    background: linear-gradient(#0f181ab0, #0f181a00);
+  }
+
+  /* A caption of several rows needs the sky. */
+  .game:has(.aiming) .panel > header:not(:focus-within) { opacity: 0 }
+  .panel > header > * { color: white }
+  .panel > .ending { padding: 0; border: 0 }
   .almanac .droughts { display: none }
 }

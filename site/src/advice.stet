@@ -49,7 +49,8 @@ const ordinals: List<Text> = ["first", "second", "third", "fourth"]
 
 pub fn describe_verdict(verdict: Verdict) -> Text {
   match verdict {
-    :dies(season) => "the fig dies in the {ordinals[season % seasons_a_year]} season of year {year_of(season)}"
+    :dies(season) =>
+      "the fig dies in the {ordinals[season % seasons_a_year]} season of year {year_of(season)}"
     :lives(curtain, leaves) => "the fig lives, with {curtain.with_noun("root", "roots")} in the pool and {leaves} leaves at the fewest"
   }
 }

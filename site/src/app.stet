@@ -14,7 +14,7 @@ view Page() {
 
   <main class="game dark" on.keydown={keys.press(event)}>
     <Stage/>
-    <div class="panel">
+    <div id="panel" class="panel">
       <header>
         <h1>"Roots to the Cenote"</h1>
         <button

@@ -1,7 +1,6 @@
 // A plain model of a move, with its own figures, which games on real mazes are compared with. It's
 // given the water and the routes, since water.tests and routes.tests have models of those.
 import random { Rng }
-import ./calendar { Weather }
 import ./fig { Ledger }
 import ./game { Game, Move }
 import ./karst { carve }

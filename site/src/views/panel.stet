@@ -11,6 +11,14 @@ import ./tending { ChosenRoot, UnguidedTips }
 
 // `next` is the game as it will be when this season has passed.
 pub view SeasonPanel(game: Game, next: Game, outlook: Outlook) {
+  // On a phone, the chosen root's buttons are at the top of a panel that may have been scrolled.
+  task show_chosen_root {
+    run while hand.chosen is not none
+    restart on hand.chosen
+
+    Window.scroll("panel", 0, 0)
+  }
+
   ledger = next.history.last() else panic("a season leaves a ledger")
 
   <Almanac season={game.season()} outlook={outlook}/>

@@ -1,9 +1,10 @@
 import json
-import test_tabs { css, open_tab, wait }
+import test_tabs { BrowserTab, css, open_tab, wait }
+import ../picture/camera { Camera }
 import ../rules/game { Move }
 import ../rules/players { play_through }
 import ../rules/record { Record }
-import ../steps { open_game, pass_season, verdict }
+import ../steps { land, open_game, pass_season, verdict }
 
 with test_tabs
 
@@ -46,4 +47,61 @@ test "the verdict is there until the game ends" {
     == "Outlook: the fig lives, with 13 roots in the pool and 40 leaves at the fewest."
   pass_season(tab)
   expect tab.count(css(".verdict")) == 0
+}
+
+fn tap_spot(tab: BrowserTab, spot: Size) {
+  canvas = tab.bounding_box(css("canvas"))
+  camera = Camera(canvas.width, canvas.height)
+  (x, y) = (land.spots[spot].x * camera.scale, land.spots[spot].y * camera.scale)
+  tab.finger_down(css("canvas"), camera.origin.x + x, camera.origin.y + y)
+  tab.finger_up()
+  wait(500ms)
+}
+
+// Whether all of an element is between the panel's top and the given edge.
+fn shows_above(tab: BrowserTab, target: Str, edge: F64) -> Bool {
+  box = tab.bounding_box(target)
+  box.y >= tab.bounding_box(css(".panel")).y and box.y + box.height <= edge
+}
+
+// The first has two promises and a warning, and the second has the longest verdict three times.
+fn wordy_games() -> List<(List<Move>, Size)> {
+  starving: List<Move> = [
+    :thicken(3), :abandon(16), :thicken(6), :thicken(18), :thicken(3), :thicken(2), :thicken(18),
+    :thicken(3), :thicken(2),
+  ]
+  [
+    (play_through(:hasty, 2, last_season: 15).1 + starving, 140),
+    (play_through(:patient, 2, last_season: 13).1, 140),
+  ]
+}
+
+test "on a phone the verdict and the main buttons show together, and the rest can be scrolled to" {
+  set_time_limit(180s)
+  (moves, spot) = each(wordy_games())
+  tab = open_game(moves: moves)
+  for (width, height) in [(390, 800), (360, 640), (844, 390)] {
+    tab.resize(width, height)
+    tab.press("escape")
+    tab.scroll_by(css(".verdict"), 0.0, 1000.0)
+    tap_spot(tab, spot)
+    expect tab.count(css(".deed small")) == 2
+    footer = tab.bounding_box(css(".panel > footer"))
+    for button in ["Thicken", "Abandon"] { expect shows_above(tab, button, footer.y) }
+    for target in [css(".verdict"), "Let the season pass"] {
+      expect shows_above(tab, target, F64(height))
+    }
+
+    expect not tab.overflows_horizontally(css("html"))
+      and not tab.overflows_horizontally(css(".panel"))
+
+    for part in [".gauges", ".almanac", ".budget"] {
+      tab.scroll_by(
+        css(".verdict"),
+        0.0,
+        tab.bounding_box(css(part)).y - tab.bounding_box(css(".panel")).y - 2.0,
+      )
+      expect shows_above(tab, css(part), footer.y + 0.5)
+    }
+  }
 }
