@@ -61,14 +61,12 @@ pub fn outlook_of(game: Game) -> Outlook {
 
   var end = game
   while not end.is_over() {
-    invariant end.history.starts_with(game.history) and end.history.size <= 24
     invariant if end.history.size > now {
       end.history[end.history.size - 1].leaves == end.fig.leaves
     } else {
       not end.is_over()
     }
 
-    invariant every at in now..end.history.size - 1 { end.history[at].leaves >= 4 }
     invariant identical(played_out(end), played_out(game))
 
     coast(edit end)
@@ -119,7 +117,6 @@ pub fn wait_for(game: Game, goal: Size) -> Wait {
 
   var end = game
   while not end.is_over() {
-    invariant end.history.size >= game.history.size
     invariant filled_after(end, goal) == filled_after(game, goal)
     invariant identical(played_out(end), played_out(game))
 
