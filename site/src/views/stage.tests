@@ -4,7 +4,8 @@ import ../rules/game { Move }
 import ../rules/outlook { left_alone, root_at }
 import ../rules/players { play_through }
 import ../steps {
-  click_spot, color_at, far_left, far_right, land, left_tip, open_game, pass_season, right_tip,
+  click_spot, color_at, far_left, far_right, land, left_tip, open_game, pass_season, point_at,
+  right_tip,
 }
 
 with test_tabs
@@ -105,4 +106,19 @@ test "just the stretches that will starve are crossed out, until Undo saves them
   expect crossed_out(tab) == [1, 2, 13, 15, 26, 32]
   tab.click("Undo")
   expect crossed_out(tab).is_empty()
+}
+
+// Whether there's gold lettering where the middle row of a three-row caption would be.
+fn shows_promise(tab: BrowserTab, spot: Size) -> Bool {
+  point_at(tab, spot)
+  wait(500ms)
+  (x, y) = (land.spots[spot].x, land.spots[spot].y - 78.0)
+  List
+    .filled_by(30, across => color_at(tab, x + F64(across), y))
+    .any(color => color.r > 180 and color.b < 100)
+}
+
+test "a caption's promise is painted, if it has one" {
+  tab = open_game(moves: List.filled(3, Move.pass_season))
+  expect shows_promise(tab, 2) and not shows_promise(tab, 3)
 }

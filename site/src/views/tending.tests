@@ -159,3 +159,12 @@ test "Rest promises an earlier death only when stopping the tip would bring one"
   click_spot(tab, 10)
   expect tab.is_visible("Rest") and promise(tab, "Rest") is none
 }
+
+test "Thicken gives the upkeep that it adds, even where starving will keep it from being paid" {
+  thicken = Move.thicken(root_at(left_alone(7), 13))
+  game = left_alone(7, then: [thicken, thicken])
+
+  // Eight ropes become pillars, which each need two sixths more.
+  expect thickening_effect(game, root_at(game, 13))
+    == "32 sugar makes a pillar: +0.0 water, +3 upkeep"
+}
