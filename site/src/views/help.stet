@@ -29,6 +29,16 @@ pub view Help(on.close) {
         <b class="sugar">"Each leaf turns one water into one sugar. "</b>
         "Spare water opens leaves, and thirst drops them. With fewer than {fewest_leaves}, the fig dies."
       </li>
+      <li>
+        <b>"The outlook "</b>
+        "is the rest of the game if you let this season pass as it stands, then rest the unguided tips each season and do nothing else. Nudges carry on as sugar allows. "
+        "The panel gives its verdict, and a button or a caption says if its move would change that."
+      </li>
+      <li>
+        <b>"The calendar "</b>
+        "charts the leaves over the weather: solid for the past, and hollow for the outlook. The dashed line is {fewest_leaves} leaves, and a cross is the fig's death. "
+        "Point at a season or touch it for its figures. In the picture, a cross marks a stretch that will starve this season."
+      </li>
     </ul>
     <h3>"Keys"</h3>
     <p>
