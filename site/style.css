@@ -57,6 +57,8 @@ canvas.aiming { cursor: pointer }
   background: var(--night);
 }
 
+/* What gets the focus is scrolled clear of the footer. */
+.deed, .calendar li { scroll-margin-bottom: 9rem }
 .panel > footer p { width: 100%; color: var(--scorch); font-size: 0.875rem; font-weight: 600 }
 .panel > footer .verdict { color: var(--bone); font-weight: 500 }
 .panel > footer .lives { color: var(--leaf) }

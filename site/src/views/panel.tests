@@ -105,3 +105,12 @@ test "on a phone the verdict and the main buttons show together, and the rest ca
     }
   }
 }
+
+test "on a short panel, what the keys get to isn't left behind the footer" {
+  tab = open_game()
+  tab.resize(844, 390)
+  tab.focus(css("#season-0"))
+  tab.press("tab")
+  expect tab.is_focused("Rest tips")
+  expect shows_above(tab, "Rest tips", tab.bounding_box(css(".panel > footer")).y)
+}
