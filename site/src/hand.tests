@@ -113,7 +113,7 @@ test "making a nudge and calling it off each give the verdict that their caption
   expect verdict(tab) == "Outlook: the fig dies in the fourth season of year 4."
     and verdict(tab) != first
 
-  // Calling it off stops its tip, which saves no more than the nudge did.
+  // Calling it off doesn't give the unguided tip back, so the verdict stays and none is promised.
   expect caption_in(tab) == "Call off this nudge. In soil, 14% damp."
   click_spot(tab, 2)
   expect verdict(tab) == "Outlook: the fig dies in the fourth season of year 4."
