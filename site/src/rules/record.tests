@@ -33,7 +33,8 @@ test "a move that isn't possible is skipped, and those after it still count" {
   expect game.season() == 1 and game.fig.roots.living() == [2, 3, 4]
 }
 
-// If this or the next test fails, a change has altered the games that people have saved.
+// If this or one of the next two tests fails, a change has altered the games that people have
+// saved.
 test "a game that was saved earlier comes out as it did" {
   record = json.decode<Record>("""
     \{"seed":2,"moves":["pass_season",\{"thicken":1},\{"thicken":2},\{"thicken":3},"pass_season",
@@ -67,4 +68,15 @@ fn fingerprint(land: Land) -> Int {
 test "a seed carves the land that it always has" {
   expect [2, 1000, 987_654_321].map(seed => fingerprint(carve(seed)))
     == [775551438, 202042965, 249769069]
+}
+
+test "so does one whose tip was left to wander in the rock" {
+  record = json.decode<Record>("""
+    \{"seed":2,"moves":[\{"reach":44},"pass_season","pass_season",\{"reach":43},"pass_season",
+    "pass_season","pass_season","pass_season"]}
+    """)
+  game = record.replay(carve(record.seed))
+  spots = game.fig.roots.all.map(root => root.spot)
+  expect spots.filter(at => game.land.spots[at].ground != :soil) == [44, 57, 58, 43, 45, 42, 54]
+  expect game.history.map(ledger => ledger.sugar) == [14, 16, 19, 12, 18, 31]
 }
