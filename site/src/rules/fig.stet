@@ -34,6 +34,7 @@ pub type Fig {
   pub readonly tips: List<Tip>,
   pub readonly sugar: Int,
   pub readonly leaves: Size,
+  pub readonly keeps_out_of_rock: Bool = false,  // This binds only the unguided tips.
 }
   // The tree never spends sugar that it doesn't hold.
   claim @sugar >= 0
@@ -102,7 +103,7 @@ pub fn Fig.live_season(edit self, land: Land, weather: Weather) -> Ledger {
   upkeep = @roots.upkeep()
   @sugar -= upkeep
 
-  growth = grow(edit @tips, edit @roots, @sugar, land, weather)
+  growth = grow(edit @tips, edit @roots, @sugar, land, weather, @keeps_out_of_rock)
   @sugar -= growth
 
   leaf_change = leaves_after(@leaves, water - thirst) - @leaves
@@ -121,7 +122,14 @@ pub fn Fig.live_season(edit self, land: Land, weather: Weather) -> Ledger {
 }
 
 pub spec fn Fig.growth_since(self, first_new: Int, land: Land, weather: Weather) -> Growth {
-  Growth { all: @roots.all, first_new, sugar_left: @sugar, land, weather }
+  Growth {
+    all: @roots.all,
+    first_new,
+    sugar_left: @sugar,
+    land,
+    weather,
+    keeps_out_of_rock: @keeps_out_of_rock,
+  }
 }
 
 // Each spare unit of water opens a leaf, and every three that are missing drop one.
@@ -209,6 +217,8 @@ pub fn Fig.guide(edit self, root: Size, take course: List<Size>) {
   @tips.retain(tip => tip.root != root or tip.is_guided())
   @tips.push(Tip { root, course })
 }
+
+pub fn Fig.keep_out_of_rock(edit self, is_on: Bool) { @keeps_out_of_rock = is_on }
 
 pub fn Fig.rest(edit self, should_rest: fn(Tip) -> Bool) {
   @tips.retain(tip => not should_rest(tip))

@@ -17,6 +17,7 @@ pub type Move =
   | abandon(root: Size)
   | rest(root: Size)
   | rest_unguided
+  | keep_out_of_rock(is_on: Bool)
   | pass_season
 
 pub Move is Json
@@ -142,7 +143,7 @@ pub fn Game.play(edit self, move: Move) -> Bool {
         and sent.course.last() == goal
         and @fig.tips == tips.filter(tip => tip.root != sent.root or tip.is_guided()) + [sent]
       :call_off(goal) => @fig.tips == tips.filter(tip => tip.course.last() != goal)
-      :thicken(_) => @fig.tips == tips
+      :thicken(_) | :keep_out_of_rock(_) => @fig.tips == tips
       :abandon(_) => @fig.tips == tips.filter(tip => @fig.roots.all[tip.root].is_living)
       :rest(root) => @fig.tips == tips.filter(tip => tip.root != root)
       :rest_unguided => @fig.tips == tips.filter(tip => tip.is_guided())
@@ -173,6 +174,7 @@ pub fn Game.play(edit self, move: Move) -> Bool {
     :abandon(root) => @fig.cut(root)
     :rest(root) => @fig.rest(tip => tip.root == root)
     :rest_unguided => @fig.rest(tip => not tip.is_guided())
+    :keep_out_of_rock(is_on) => @fig.keep_out_of_rock(is_on)
     :pass_season => @history.push(@fig.live_season(@land, @weather()))
   }
 
@@ -185,7 +187,7 @@ pub fn Game.after(self, move: Move) -> Game? {
   if next.play(move) { next } else { none }
 }
 
-// Whether there's a root or a tip for the move to act on.
+// Whether there's a root or a tip for the move to act on, or a switch for it to flip.
 pub fn Game.has_subject(self, move: Move) -> Bool {
   (roots, tips) = (@fig.roots, @fig.tips)
   match move {
@@ -195,6 +197,7 @@ pub fn Game.has_subject(self, move: Move) -> Bool {
     :abandon(root) => roots.is_living(root) and root != trunk
     :rest(root) => tips.any(tip => tip.root == root)
     :rest_unguided => tips.any(tip => not tip.is_guided())
+    :keep_out_of_rock(is_on) => is_on != @fig.keeps_out_of_rock
     :reach(_) | :pass_season => true
   }
 }

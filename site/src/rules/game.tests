@@ -1,5 +1,8 @@
+import random
 import ./karst { carve }
-import ./players { wither_with_a_tip }
+import ./model { whim }
+import ./outlook { left_alone }
+import ./players { play_through, wither_with_a_tip }
 import ./samples { blank_ledger, well }
 import ./tips { Tip }
 
@@ -65,6 +68,7 @@ test "once the last season has passed, every kind of move is refused" {
     :abandon(3),
     :rest(3),
     :rest_unguided,
+    :keep_out_of_rock(true),
     :pass_season,
   )
 
@@ -74,7 +78,7 @@ test "once the last season has passed, every kind of move is refused" {
 
 test "a fig that has withered can't be tended" {
   (game, _) = wither_with_a_tip()
-  move = each(Move.abandon(1), :thicken(1), :rest_unguided, :pass_season)
+  move = each(Move.abandon(1), :thicken(1), :rest_unguided, :keep_out_of_rock(true), :pass_season)
   expect game.has_subject(move) and game.after(move) is none
 }
 
@@ -125,5 +129,54 @@ test "in a whole game that's left alone, no tip passes over a damper crack" (see
     }
 
     game = next
+  }
+}
+
+fn tip_spots(game: Game) -> List<Size> {
+  game.fig.tips.map(tip => game.fig.roots.all[tip.root].spot)
+}
+
+test "keeping out of rock is off at first, stays as set, and leaves the rain roots alone" {
+  expect not left_alone(0).fig.keeps_out_of_rock
+  expect left_alone(0).after(:keep_out_of_rock(false)) is none
+  game = left_alone(0, then: [:keep_out_of_rock(true), :pass_season])
+  expect tip_spots(game) == [5, 8, 18] and game.fig.sugar == 19 and game.fig.keeps_out_of_rock
+  expect game.history == left_alone(1).history
+}
+
+test "a tip that's kept out of rock waits, and grows on once it's let in" {
+  var game = left_alone(0, then: [:reach(44), :pass_season])
+  expect tip_spots(game) == [44, 5, 8] and game.fig.sugar == 14
+  for move in [Move.keep_out_of_rock(true), :pass_season, :pass_season] { expect game.play(move) }
+  expect tip_spots(game) == [44, 3, 10] and game.fig.sugar == 31
+  expect game.play(:keep_out_of_rock(false)) and game.play(:pass_season)
+  expect tip_spots(game) == [57, 15, 22] and game.fig.sugar == 27
+}
+
+test "a tip that's kept out of rock goes on from the cave's roof to the pool" {
+  var (game, _) = play_through(:patient, 2, last_season: 8)
+  for move in [Move.rest_unguided, :keep_out_of_rock(true), :reach(141)] { expect game.play(move) }
+  expect game.play(:pass_season) and not game.fig.roots.fills(141)
+  for spot in [141, 142, 143] {
+    expect game.play(:pass_season) and game.fig.roots.all.last()?.spot == spot
+  }
+
+  expect game.fig.sugar == 81
+}
+
+test "in a whole game with the switch on, no root is in rock that no nudge led through" (
+  seed: Int,
+) {
+  var game = Game(carve(seed)), rng = random.new(seed), nudged = Set<Size>()
+  expect game.play(:keep_out_of_rock(true))
+  while not game.is_over() {
+    for move in List.filled_by(2, _ => whim(game, edit rng)) + [:pass_season] {
+      if move != :keep_out_of_rock(false) { _ = game.play(move) }
+      for spot in game.fig.tips.flat_map(tip => tip.course) { _ = nudged.add(spot) }
+    }
+  }
+
+  for root in game.fig.roots.all {
+    expect nudged.has(root.spot) or game.land.spots[root.spot].ground is not :rock | :pocket
   }
 }

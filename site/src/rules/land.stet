@@ -12,6 +12,9 @@ pub table Ground | label: Str        | yield: Size | toll: Size {
   pool           | "the cenote"      | 400         | 5
 }
 
+// A rain pocket is a hollow in the limestone. The cave's roof counts as the cave.
+pub fn Ground.is_rock(self) -> Bool { self is :rock | :pocket }
+
 pub type Dampness = Int where 0 <= it <= 100
 
 // A way out of a spot. `to` is a position in the land's spots.

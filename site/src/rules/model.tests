@@ -9,7 +9,14 @@ import ./players { Player, choose_moves }
 import ./roots { Girth, Root }
 import ./tips { Tip }
 
-data Model { roots: List<Root>, tips: List<Tip>, sugar: Int, leaves: Int, history: List<Ledger> }
+data Model {
+  roots: List<Root>,
+  tips: List<Tip>,
+  sugar: Int,
+  leaves: Int,
+  keeps_out_of_rock: Bool,
+  history: List<Ledger>,
+}
 
 fn Model.of(game: Game) -> Model {
   fig = game.fig
@@ -18,6 +25,7 @@ fn Model.of(game: Game) -> Model {
     tips: fig.tips,
     sugar: fig.sugar,
     leaves: fig.leaves,
+    keeps_out_of_rock: fig.keeps_out_of_rock,
     history: game.history,
   }
 }
@@ -126,6 +134,10 @@ fn Model.grow(edit self, land: Land, season: u8) {
   // first.
   for tip in @tips.filter(tip => tip.course.size == 0) {
     by_dampness = @open_cracks(tip.root, land)
+      .filter(
+        crack => not @keeps_out_of_rock
+          or land.spots[crack.to].ground is :soil | :roof | :air | :pool
+      )
       .sorted_by(crack => (-dampness(land.spots[crack.to], season), toll(land.spots[crack.to])))
     grown = if by_dampness.first() is some(crack) { @enter(tip.root, crack, land) } else { none }
     moved.push(Tip { root: grown else tip.root })
@@ -203,6 +215,10 @@ fn expected_after(game: Game, move: Move) -> Model? {
     :abandon(root) => if model.living().has(root) { model.cut(root) } else { return none }
     :rest(root) => if not model.stop_tips(tip => tip.root == root) { return none }
     :rest_unguided => if not model.stop_tips(tip => tip.course.size == 0) { return none }
+    :keep_out_of_rock(is_on) => {
+      if model.keeps_out_of_rock == is_on { return none }
+      model.keeps_out_of_rock = is_on
+    }
     :pass_season => model.pass_season(game)
   }
 
@@ -221,13 +237,14 @@ pub fn whim(game: Game, edit rng: Rng) -> Move {
   nearby = game.land.spread([roots[rng.below(roots.size)].spot], 3).keys()
   goals = if rng.chance(0.3) { game.fig.tips.flat_map(tip => tip.course) } else { nearby }
   goal = rng.choice(goals) else game.land.spots.size
-  match rng.below(14) {
+  match rng.below(16) {
     0..=1 => :nudge(root, goal)
     2..=4 => :reach(goal)
     5 => :call_off(goal)
     6 => :abandon(root)
     7 => :rest(root)
     8 => :rest_unguided
+    9..=10 => :keep_out_of_rock(rng.chance(0.5))
     else => :thicken(root)
   }
 }

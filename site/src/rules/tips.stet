@@ -2,7 +2,9 @@
 import ./calendar { Weather }
 import ./land { Crack, Land }
 import ./roots { Root, Roots }
-import ./turns { carries_tips_over, growth_from, is_boxed_in, is_same_tip, most_stretches }
+import ./turns {
+  carries_tips_over, growth_from, is_boxed_in, is_in_rock, is_same_tip, most_stretches,
+}
 
 // How many cracks a guided tip can grow along in a season. An unguided one takes just one.
 const guided_pace = 2
@@ -20,24 +22,45 @@ pub spec fn are_on_living_roots(tips: [Tip], all: [Root]) -> Bool {
   every tip in tips { tip.root < all.size and all[tip.root].is_living }
 }
 
-// The dampest of the cracks that lead from a spot to one that no living root fills. Among equals,
-// it's the cheapest.
-pub fn dampest_crack(from: Size, roots: Roots, land: Land, weather: Weather) -> Crack? {
+// The dampest of the cracks that lead from a spot to one that no living root fills, leaving out the
+// rock if tips are kept out of it. Among equals, it's the cheapest.
+pub fn dampest_crack(
+  from: Size,
+  roots: Roots,
+  land: Land,
+  weather: Weather,
+  keeps_out_of_rock: Bool,
+) -> Crack? {
   spec cracks = land.spots[from].cracks
-  claim (result is none) == (every crack in cracks { roots.fills(crack.to) })
+  claim (result is none) == (every crack in cracks {
+    roots.fills(crack.to) or (keeps_out_of_rock and is_in_rock(crack.to, land))
+  })
+
+  claim if result is some(chosen) { not (keeps_out_of_rock and is_in_rock(chosen.to, land)) }
   claim if result is some(chosen) {
     cracks.has(chosen) and not roots.fills(chosen.to) and every other in cracks {
       roots.fills(other.to)
+        or (keeps_out_of_rock and is_in_rock(other.to, land))
         or land.spots[other.to].dampness(weather) <= land.spots[chosen.to].dampness(weather)
     }
   }
 
-  open = land.spots[from].cracks.filter(crack => not roots.fills(crack.to))
+  open = land.spots[from].cracks.filter(
+    crack => not roots.fills(crack.to)
+      and not (keeps_out_of_rock and land.spots[crack.to].ground.is_rock())
+  )
   open.max_by(crack => (land.spots[crack.to].dampness(weather), -land.toll(crack.to)))
 }
 
 // Moves the tip along one crack if `sugar` is enough, and returns what that cost.
-fn Tip.advance(edit self, edit roots: Roots, sugar: Int, land: Land, weather: Weather) -> Int {
+fn Tip.advance(
+  edit self,
+  edit roots: Roots,
+  sugar: Int,
+  land: Land,
+  weather: Weather,
+  keeps_out_of_rock: Bool,
+) -> Int {
   proved require @root < roots.all.size and roots.all[@root].is_living
   claim @root < roots.all.size and roots.all[@root].is_living
   claim roots.all.starts_with((old roots).all)
@@ -46,7 +69,13 @@ fn Tip.advance(edit self, edit roots: Roots, sugar: Int, land: Land, weather: We
 
   // An unguided tip takes the dampest crack that it can reach, or waits until it can pay for that.
   claim if not old @is_guided() {
-    match dampest_crack((old roots).all[old @root].spot, old roots, land, weather) {
+    match dampest_crack(
+      (old roots).all[old @root].spot,
+      old roots,
+      land,
+      weather,
+      keeps_out_of_rock,
+    ) {
       some(crack) if land.toll(crack.to) <= sugar => roots.all
         == (old roots).all + [Root { spot: crack.to, parent: old @root, length: crack.length }]
       else => roots.all == (old roots).all
@@ -54,7 +83,7 @@ fn Tip.advance(edit self, edit roots: Roots, sugar: Int, land: Land, weather: We
   }
 
   // These say the same in the words of a whole season, for `grow`.
-  spec start = growth_from((old roots).all, sugar, land, weather)
+  spec start = growth_from((old roots).all, sugar, land, weather, keeps_out_of_rock)
   claim start.leads_to(start.after(roots.all, result))
   claim if not old @is_guided() {
     not @is_guided() and start.after(roots.all, result).is_fair_turn(old @root, @root)
@@ -71,7 +100,7 @@ fn Tip.advance(edit self, edit roots: Roots, sugar: Int, land: Land, weather: We
   from = roots.all[@root].spot
   crack = match @course.first() {
     some(next) => land.crack_between(from, next) else panic("a course keeps to the cracks")
-    none => dampest_crack(from, roots, land, weather) else return 0
+    none => dampest_crack(from, roots, land, weather, keeps_out_of_rock) else return 0
   }
 
   // Courses can overlap. A tip that finds its way already grown goes on from there.
@@ -89,12 +118,19 @@ fn Tip.advance(edit self, edit roots: Roots, sugar: Int, land: Land, weather: We
 }
 
 // Moves the tip as far as it goes in a season, and returns what that cost.
-fn Tip.take_turn(edit self, edit roots: Roots, sugar: Int, land: Land, weather: Weather) -> Int {
+fn Tip.take_turn(
+  edit self,
+  edit roots: Roots,
+  sugar: Int,
+  land: Land,
+  weather: Weather,
+  keeps_out_of_rock: Bool,
+) -> Int {
   proved require sugar >= 0 and @root < roots.all.size and roots.all[@root].is_living
   claim @root < roots.all.size and roots.all[@root].is_living
   claim 0 <= result <= sugar
   claim roots.worth(land) == (old roots).worth(land) + result
-  spec start = growth_from((old roots).all, sugar, land, weather)
+  spec start = growth_from((old roots).all, sugar, land, weather, keeps_out_of_rock)
   claim start.leads_to(start.after(roots.all, result))
   claim if not old @is_guided() {
     not @is_guided() and start.after(roots.all, result).is_fair_turn(old @root, @root)
@@ -107,10 +143,13 @@ fn Tip.take_turn(edit self, edit roots: Roots, sugar: Int, land: Land, weather: 
 
   claim is_same_tip(old self, self, roots.all)
 
-  if not @is_guided() { return @advance(edit roots, sugar, land, weather) }
+  if not @is_guided() {
+    return @advance(edit roots, sugar, land, weather, keeps_out_of_rock)
+  }
+
   var spent = 0
   for _ in 0..min(guided_pace, @course.size) {
-    spent += @advance(edit roots, sugar - spent, land, weather)
+    spent += @advance(edit roots, sugar - spent, land, weather, keeps_out_of_rock)
   }
 
   spent
@@ -123,6 +162,7 @@ pub fn grow(
   sugar: Int,
   land: Land,
   weather: Weather,
+  keeps_out_of_rock: Bool = false,
 ) -> Int {
   require sugar >= 0
   proved require are_on_living_roots(tips, roots.all)
@@ -132,7 +172,7 @@ pub fn grow(
   claim roots.all.starts_with((old roots).all)
 
   // Every unguided tip has its turn, and nothing grows but the tips.
-  spec start = growth_from((old roots).all, sugar, land, weather)
+  spec start = growth_from((old roots).all, sugar, land, weather, keeps_out_of_rock)
   claim start.after(roots.all, result).serves_every_tip(old tips, tips)
   claim start.after(roots.all, result).is_all_from(old tips)
   claim carries_tips_over(old tips, tips, roots.all)
@@ -152,14 +192,15 @@ pub fn grow(
     invariant start.after(roots.all, spent).is_all_from(queue[..turn])
     invariant every done in 0..turn { is_same_tip(queue[done], tips[done], roots.all) }
 
-    spent += tip.take_turn(edit roots, sugar - spent, land, weather)
+    spent += tip.take_turn(edit roots, sugar - spent, land, weather, keeps_out_of_rock)
   }
 
   tips = still_growing(tips, roots, land)
   spent
 }
 
-// A tip stops when it's boxed in, and tips that have met become one.
+// A tip stops when it's boxed in by roots, and tips that have met become one. One that's only kept
+// out of the rock is still a tip.
 fn still_growing(tips: [Tip], roots: Roots, land: Land) -> List<Tip> {
   claim every tip in result { tips.has(tip) }
   claim every tip in tips {

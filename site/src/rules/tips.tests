@@ -1,3 +1,4 @@
+import ./land { Ground }
 import ./samples { well, well_roots }
 
 // Grows tips in the well for a season, and gives the spots that they filled and the cost.
@@ -68,4 +69,28 @@ test "a tip at a dead end stops being a tip" {
   var roots = well_roots(6), tips: List<Tip> = [Tip { root: 6 }]
   expect grow(edit tips, edit roots, 99, well(), :rain) == 5
   expect tips.is_empty()
+}
+
+test "a tip that's kept out of rock passes over damper rock for the soil" {
+  var land = well()
+  land.spots[1].ground = each(Ground.rock, :pocket)
+  for (is_on, taken) in [(false, 1), (true, 2)] {
+    var roots = Roots(), tips: List<Tip> = [Tip { root: 0 }]
+    _ = grow(edit tips, edit roots, 99, land, :rain, keeps_out_of_rock: is_on)
+    expect roots.all[1..].map(root => root.spot) == [taken]
+  }
+}
+
+test "with only rock beside it, it spends nothing and is still a tip" {
+  var land = well(), roots = well_roots(3), tips: List<Tip> = [Tip { root: 3 }]
+  land.spots[4].ground = each(Ground.rock, :pocket)
+  expect grow(edit tips, edit roots, 99, land, :rain, keeps_out_of_rock: true) == 0
+  expect tips == [Tip { root: 3 }] and roots == well_roots(3)
+}
+
+test "it still goes on to the cave's roof, its air and the pool" {
+  last = each(4, 5, 6)
+  var roots = well_roots(last), tips: List<Tip> = [Tip { root: last }]
+  _ = grow(edit tips, edit roots, 99, well(), :rain, keeps_out_of_rock: true)
+  expect roots.fills(last + 1)
 }

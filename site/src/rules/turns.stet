@@ -6,17 +6,30 @@ import ./roots { Root, is_filled }
 import ./tips { Tip }
 
 // A season's growth so far. The roots from `first_new` on are the ones that it has added.
-pub spec data Growth { all: [Root], first_new: Int, sugar_left: Int, land: Land, weather: Weather }
+pub spec data Growth {
+  all: [Root],
+  first_new: Int,
+  sugar_left: Int,
+  land: Land,
+  weather: Weather,
+  keeps_out_of_rock: Bool,
+}
 
-pub spec fn growth_from(all: [Root], sugar: Int, land: Land, weather: Weather) -> Growth {
-  Growth { all, first_new: all.size, sugar_left: sugar, land, weather }
+pub spec fn growth_from(
+  all: [Root],
+  sugar: Int,
+  land: Land,
+  weather: Weather,
+  keeps_out_of_rock: Bool,
+) -> Growth {
+  Growth { all, first_new: all.size, sugar_left: sugar, land, weather, keeps_out_of_rock }
 }
 
 pub spec fn Growth.after(self, all: [Root], spent: Int) -> Growth {
   Growth { ..self, all, sugar_left: @sugar_left - spent }
 }
 
-// These two answer for any number, so that a claim needn't say that the land is well made.
+// These three answer for any number, so that a claim needn't say that the land is well made.
 spec fn cracks_from(root: Int, all: [Root], land: Land) -> [Crack] {
   if not 0 <= root < all.size or all[root].spot >= land.spots.size { return [] }
   land.spots[all[root].spot].cracks
@@ -26,12 +39,21 @@ spec fn dampness_at(spot: Size, land: Land, weather: Weather) -> Int {
   if spot < land.spots.size { land.spots[spot].dampness(weather) } else { 0 }
 }
 
-// Whether a crack leads from a root to an empty spot, and none leads to a damper one.
-spec fn is_dampest(crack: Crack, root: Int, all: [Root], land: Land, weather: Weather) -> Bool {
-  cracks = cracks_from(root, all, land)
-  cracks.has(crack) and not is_filled(all, crack.to) and every other in cracks {
-    is_filled(all, other.to)
-      or dampness_at(other.to, land, weather) <= dampness_at(crack.to, land, weather)
+pub spec fn is_in_rock(spot: Size, land: Land) -> Bool {
+  spot < land.spots.size and land.spots[spot].ground is :rock | :pocket
+}
+
+// Whether an unguided tip may not enter a spot, when the roots are those in `all`.
+spec fn Growth.is_closed(self, spot: Size, all: [Root]) -> Bool {
+  is_filled(all, spot) or (@keeps_out_of_rock and is_in_rock(spot, @land))
+}
+
+// Whether a crack leads from a root to an open spot, and none leads to a damper one.
+spec fn Growth.is_dampest(self, crack: Crack, root: Int, all: [Root]) -> Bool {
+  cracks = cracks_from(root, all, @land)
+  cracks.has(crack) and not @is_closed(crack.to, all) and every other in cracks {
+    @is_closed(other.to, all)
+      or dampness_at(other.to, @land, @weather) <= dampness_at(crack.to, @land, @weather)
   }
 }
 
@@ -43,17 +65,17 @@ pub spec fn is_boxed_in(root: Int, all: [Root], land: Land) -> Bool {
 spec fn Growth.took_dampest(self, at: Int) -> Bool {
   if not 0 <= @first_new <= at < @all.size { return false }
   root = @all[at]
-  is_dampest(Crack { to: root.spot, length: root.length }, root.parent, @all[..at], @land, @weather)
+  @is_dampest(Crack { to: root.spot, length: root.length }, root.parent, @all[..at])
 }
 
-// The only reasons for an unguided tip to stay put: it's boxed in, or can pay for no dampest crack.
+// The only reasons for an unguided tip to stay put: no crack is open, or it can pay for no dampest
+// one.
 spec fn Growth.has_to_wait(self, root: Int) -> Bool {
   cracks = cracks_from(root, @all, @land)
-  is_boxed_in(root, @all, @land)
-    or ((any crack in cracks { is_dampest(crack, root, @all, @land, @weather) })
-      and every crack in cracks {
-        if is_dampest(crack, root, @all, @land, @weather) { toll_at(crack.to, @land) > @sugar_left }
-      })
+  (every crack in cracks { @is_closed(crack.to, @all) })
+    or ((any crack in cracks { @is_dampest(crack, root, @all) }) and every crack in cracks {
+      if @is_dampest(crack, root, @all) { toll_at(crack.to, @land) > @sugar_left }
+    })
 }
 
 // Whether an unguided tip was right to go from one root to another, or to stay on the same one.
