@@ -58,7 +58,7 @@ canvas.aiming { cursor: pointer }
 }
 
 /* What gets the focus is scrolled clear of the footer. */
-.deed, .calendar li { scroll-margin-bottom: 9rem }
+.deed, .rock-switch input, .calendar li { scroll-margin-bottom: 9rem }
 .panel > footer p { width: 100%; color: var(--scorch); font-size: 0.875rem; font-weight: 600 }
 .panel > footer .verdict { color: var(--bone); font-weight: 500 }
 .panel > footer .lives { color: var(--leaf) }
@@ -137,9 +137,24 @@ svg + .foliage { border-color: var(--scorch) }
   background: var(--slab);
 }
 
-.deed:enabled:hover { background: var(--rule) }
+.rock-switch {
+  display: grid;
+  flex: none;
+  grid-template-columns: auto auto 1fr;
+  align-content: center;
+  align-items: center;
+  gap: 0 0.5rem;
+  min-height: 2.5rem;
+  padding: 0.3rem 0.75rem;
+  border-radius: var(--radius);
+  background: var(--slab);
+  cursor: pointer;
+}
 
-.deed span {
+.rock-switch > * { grid-area: auto; margin: 0; outline-offset: 0 }
+.deed:enabled:hover, .rock-switch:hover { background: var(--rule) }
+
+:is(.deed, .rock-switch) span {
   color: var(--faded);
   font-size: 0.8rem;
   font-weight: 400;
@@ -147,7 +162,7 @@ svg + .foliage { border-color: var(--scorch) }
   white-space: normal;
 }
 
-.deed small {
+:is(.deed, .rock-switch) small {
   grid-column: 1 / -1;
   color: var(--bone);
   font-size: 0.8rem;
@@ -197,8 +212,8 @@ svg + .foliage { border-color: var(--scorch) }
   }
 
   .panel > footer p { font-size: 0.8rem; line-height: 1.2 }
-  .deed { padding: 0.2rem 0.5rem; line-height: 1.2 }
-  .deed :is(span, small) { font-size: 0.75rem }
+  .deed, .rock-switch { padding: 0.2rem 0.5rem; line-height: 1.2 }
+  :is(.deed, .rock-switch) :is(span, small) { font-size: 0.75rem }
 
   .gauges > div {
     display: flex;

@@ -15,7 +15,15 @@ test "a tab that slept on an old ending can't plant over the fig that's been rai
 }
 
 // Each way that the page changes the saved game.
-type Change = nudge | abandon | rest_tips | undo | pass_season | start_over | try_again
+type Change =
+  | nudge
+  | abandon
+  | rest_tips
+  | flip_switch
+  | undo
+  | pass_season
+  | start_over
+  | try_again
 
 fn Change.make(self, tab: BrowserTab) {
   match self {
@@ -25,6 +33,7 @@ fn Change.make(self, tab: BrowserTab) {
       tab.click("Abandon")
     }
     :rest_tips => tab.click("Rest tips")
+    :flip_switch => tab.click("Keep out of rock")
     :undo => tab.click("Undo")
     :pass_season => tab.click("Let the season pass")
     :start_over => for button in ["Start over", "Give it up"] { tab.click(button) }

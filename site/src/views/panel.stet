@@ -7,7 +7,7 @@ import ../rules/game { Game }
 import ../rules/outlook { Outlook }
 import ./accounts { Budget, Gauges }
 import ./almanac { Almanac }
-import ./tending { ChosenRoot, UnguidedTips }
+import ./tending { ChosenRoot, RockSwitch, UnguidedTips }
 
 // `next` is the game as it will be when this season has passed.
 pub view SeasonPanel(game: Game, next: Game, outlook: Outlook) {
@@ -33,6 +33,7 @@ pub view SeasonPanel(game: Game, next: Game, outlook: Outlook) {
       <UnguidedTips game={game} verdict={outlook.verdict}/>
     </section>
   }
+  <RockSwitch game={game} verdict={outlook.verdict}/>
   <Budget ledger={ledger} sugar_left={next.fig.sugar}/>
   <footer>
     <p class="verdict" class.lives={outlook.verdict is :lives(_, _)} role="status">

@@ -95,7 +95,7 @@ test "on a phone the verdict and the main buttons show together, and the rest ca
     expect not tab.overflows_horizontally(css("html"))
       and not tab.overflows_horizontally(css(".panel"))
 
-    for part in [".gauges", ".almanac", ".budget"] {
+    for part in [".gauges", ".almanac", ".rock-switch", ".budget"] {
       tab.scroll_by(
         css(".verdict"),
         0.0,
@@ -110,7 +110,9 @@ test "on a short panel, what the keys get to isn't left behind the footer" {
   tab = open_game()
   tab.resize(844, 390)
   tab.focus(css("#season-0"))
-  tab.press("tab")
-  expect tab.is_focused("Rest tips")
-  expect shows_above(tab, "Rest tips", tab.bounding_box(css(".panel > footer")).y)
+  for control in ["Rest tips", "Keep out of rock"] {
+    tab.press("tab")
+    expect tab.is_focused(control)
+    expect shows_above(tab, control, tab.bounding_box(css(".panel > footer")).y)
+  }
 }

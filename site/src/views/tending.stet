@@ -1,4 +1,4 @@
-// What can be done to the chosen root. Each button tries its move, and says what would come of it.
+// What can be done to a root or the tips. Each control tries its move, and says what comes of it.
 import ../advice { promise_for }
 import ../play
 import ../rules/game { Game }
@@ -82,10 +82,31 @@ pub view UnguidedTips(game: Game, verdict: Verdict) {
   }
 }
 
-view Deed(name: Str, effect: Str, promise: Text?, ...button) {
-  description = if promise is some(sequel) { "{effect}. {sequel}" } else { "{effect}" }
+pub view RockSwitch(game: Game, verdict: Verdict) {
+  is_on = game.fig.keeps_out_of_rock
+  effect = if is_on { "On: only nudges enter it" } else { "Off: any tip may enter it" }
+  promise = promise_for(game, :keep_out_of_rock(not is_on), verdict)
 
-  <button class="deed" aria-label={name} aria-description={description} ...>
+  <label class="rock-switch">
+    <input
+      type="checkbox"
+      role="switch"
+      aria-label="Keep out of rock"
+      aria-description={describe_deed(effect, promise)}
+      checked={is_on}
+      on.change={play.make(:keep_out_of_rock(checked))}
+    />
+    <b>"Keep out of rock"</b><span>{effect}</span>
+    if promise is some(sequel) { <small>{sequel}</small> }
+  </label>
+}
+
+fn describe_deed(effect: Str, promise: Text?) -> Text {
+  if promise is some(sequel) { "{effect}. {sequel}" } else { "{effect}" }
+}
+
+view Deed(name: Str, effect: Str, promise: Text?, ...button) {
+  <button class="deed" aria-label={name} aria-description={describe_deed(effect, promise)} ...>
     <b>{name}</b><span>{effect}</span>
     if promise is some(sequel) { <small>{sequel}</small> }
   </button>

@@ -1,0 +1,176 @@
+// "Keep out of rock", played on the page.
+import json
+import test_tabs { BrowserTab, css, open_blank_tab, open_tab, wait }
+import ./rules/game { Game, Move }
+import ./rules/players { play_through }
+import ./rules/record { Record }
+import ./steps {
+  budget, click_spot, color_at, gauges, land, left_tip, open_game, pass_season, point_at,
+  saved_moves, verdict,
+}
+
+with test_tabs
+
+const rock_switch = "Keep out of rock"
+
+// The knob and the words beside it have to agree.
+fn is_on(tab: BrowserTab) -> Bool {
+  is_checked = tab.is_checked(rock_switch)
+  expect tab.texts(css(".rock-switch span"))
+    == [if is_checked { "On: only nudges enter it" } else { "Off: any tip may enter it" }]
+  is_checked
+}
+
+fn promise(tab: BrowserTab) -> Text? { tab.texts(css(".rock-switch small")).first() }
+
+fn sugar(tab: BrowserTab) -> Text { gauges(tab)[4] }
+
+fn saved_game(tab: BrowserTab) -> Game { Record { seed: 2, moves: saved_moves(tab) }.replay(land) }
+
+fn unguided_spots(tab: BrowserTab) -> List<Size> {
+  fig = saved_game(tab).fig
+  fig.tips.filter(tip => not tip.is_guided()).map(tip => fig.roots.all[tip.root].spot)
+}
+
+fn shows_arrow(tab: BrowserTab, from: Size, to: Size) -> Bool {
+  wait(1500ms)
+  (start, end) = (land.spots[from], land.spots[to])
+  color = color_at(tab, 0.42 * start.x + 0.58 * end.x, 0.42 * start.y + 0.58 * end.y)
+  color.g > color.r + 20 and color.g > color.b + 30
+}
+
+// A new game, a season after a click on the limestone at spot 44.
+fn open_at_the_rock() -> BrowserTab {
+  tab = open_game()
+  click_spot(tab, 44)
+  pass_season(tab)
+  tab
+}
+
+test "it's off in a new game, and stays on through a reload and a season" {
+  tab = open_game()
+  expect not is_on(tab) and promise(tab) is none
+  tab.click(rock_switch)
+  tab.reload()
+  expect is_on(tab)
+  pass_season(tab)
+  expect unguided_spots(tab) == [5, 8, 18] and sugar(tab) == "19"
+  expect is_on(tab) and tab.is_disabled("Undo")
+  for button in ["Start over", "Give it up"] { tab.click(button) }
+  expect not is_on(tab)
+}
+
+test "the sum and the arrows follow it and its undoing, and a held tip grows on once it's off" {
+  tab = open_at_the_rock()
+  expect unguided_spots(tab) == [44, 5, 8] and sugar(tab) == "14"
+  expect budget(tab)[2..] == ["−9", "16"] and shows_arrow(tab, 44, 57)
+  tab.click(rock_switch)
+  expect budget(tab)[2..] == ["−4", "21"] and sugar(tab) == "14"
+  expect not shows_arrow(tab, 44, 57) and shows_arrow(tab, 5, 4)
+  tab.click("Undo")
+  expect not is_on(tab) and budget(tab)[2..] == ["−9", "16"] and shows_arrow(tab, 44, 57)
+
+  tab.click(rock_switch)
+  for _ in 0..2 { pass_season(tab) }
+  expect unguided_spots(tab) == [44, 3, 10] and sugar(tab) == "31"
+  tab.click(rock_switch)
+  pass_season(tab)
+  expect unguided_spots(tab) == [57, 15, 22] and sugar(tab) == "27"
+}
+
+test "a nudge still goes through rock, and its tip is held where it ends" {
+  tab = open_at_the_rock()
+  tab.click(rock_switch)
+  point_at(tab, 58)
+  expect tab.texts(css("#caption"))[0].starts_with("Grow here: 10 sugar, 1 season.")
+  click_spot(tab, 58)
+  pass_season(tab)
+  game = saved_game(tab)
+  expect game.fig.roots.fills(57) and game.fig.roots.fills(58) and sugar(tab) == "11"
+  expect budget(tab)[2] == "−4"
+  pass_season(tab)
+  grown = saved_game(tab).fig.roots.all[game.fig.roots.all.size..]
+  expect grown.map(root => land.spots[root.spot].ground) == [:soil, :soil]
+}
+
+test "turning it on leaves the seasons that have passed as they were" {
+  tab = open_at_the_rock()
+  pass_season(tab)
+  tab.click(rock_switch)
+  tab.reload()
+  expect is_on(tab) and budget(tab)[2..] == ["−4", "26"]
+  expect tab.attribute(css("#season-1"), "data-tip") is some(tip) and tip.ends_with(" 16 sugar.")
+  click_spot(tab, 57)
+  expect tab.is_visible("A thread in limestone")
+}
+
+test "it promises the verdict that follows, each way, when it keeps a tip from a rain pocket" {
+  tab = open_game(moves: [:pass_season, :pass_season])
+  tab.click("Rest tips")
+  click_spot(tab, 43)
+  for _ in 0..2 { pass_season(tab) }
+  (late, early) =
+    ("the fig dies in the third season of year 6", "the fig dies in the fourth season of year 4")
+  expect unguided_spots(tab) == [42] and shows_arrow(tab, 42, 54)
+  expect verdict(tab) == "Outlook: {late}." and promise(tab) == "Then {early}"
+  expect tab.attribute(rock_switch, "aria-description") == "Off: any tip may enter it. Then {early}"
+  tab.click(rock_switch)
+  expect verdict(tab) == "Outlook: {early}." and promise(tab) == "Then {late}"
+  expect budget(tab)[2..] == ["−0", "46"]
+}
+
+test "the cave stays open to an unguided tip" {
+  tab = open_game(moves: play_through(:patient, 2, last_season: 8).1)
+  for control in ["Rest tips", rock_switch] { tab.click(control) }
+  click_spot(tab, 141)
+  for _ in 0..2 { pass_season(tab) }
+  expect unguided_spots(tab) == [141]
+  for _ in 0..2 { pass_season(tab) }
+  expect saved_game(tab).fig.roots.fills(143) and sugar(tab) == "81"
+}
+
+test "it's offered with no unguided tip, and with a root chosen" {
+  tab = open_game(moves: [:rest_unguided])
+  tab.click(rock_switch)
+  expect is_on(tab)
+  click_spot(tab, left_tip)
+  tab.click(rock_switch)
+  expect not is_on(tab) and tab.is_visible("Thicken")
+}
+
+test "tabs share it, and one that's behind shows the game's switch and not its own click" {
+  tab = open_game()
+  other = open_tab("/")
+  other.set_frame_rate(4)
+  other.click(rock_switch)
+  wait(500ms)
+  expect is_on(tab)
+
+  elsewhere = Record { seed: 2, moves: [:keep_out_of_rock(true), :pass_season] }
+  tab.store(:local, "game", json.encode(elsewhere), is_heard: false)
+  tab.click(rock_switch)
+  expect is_on(tab) and saved_moves(tab) == elsewhere.moves
+}
+
+test "Space flips it, and the shortcuts work while it has the focus" {
+  tab = open_game()
+  tab.focus(rock_switch)
+  tab.press("space")
+  expect is_on(tab) and tab.is_focused(rock_switch)
+  tab.press("u")
+  expect not is_on(tab)
+  for key in ["space", "n"] { tab.press(key) }
+  expect saved_moves(tab) == [:keep_out_of_rock(true), :pass_season]
+}
+
+test "a finger flips it, anywhere along its row" {
+  tab = open_blank_tab()
+  tab.add_touch_screen()
+  tab.resize(360, 640)
+  tab.set_frame_rate(4)
+  tab.visit("/")
+  tab.tap(rock_switch)
+  expect is_on(tab)
+  tab.tap(css(".rock-switch span"))
+  expect saved_moves(tab) == [:keep_out_of_rock(true), :keep_out_of_rock(false)]
+}
