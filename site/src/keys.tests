@@ -137,6 +137,6 @@ test "the keys leave a game alone once it's over" {
   (_, moves) = wither_with_a_tip()
   tab = open_game(moves: moves)
   tab.focus(css("canvas"))
-  for key in ["r", "u", "left", "enter", "a", "n"] { tab.press(key) }
+  for key in ["r", "k", "u", "left", "enter", "a", "n"] { tab.press(key) }
   expect saved_moves(tab) == moves and tab.is_visible("The fig has withered")
 }

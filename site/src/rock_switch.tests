@@ -163,6 +163,17 @@ test "Space flips it, and the shortcuts work while it has the focus" {
   expect saved_moves(tab) == [:keep_out_of_rock(true), :pass_season]
 }
 
+test "K flips it each way, as the help says" {
+  tab = open_game()
+  tab.press("k")
+  expect is_on(tab)
+  tab.press("k")
+  expect not is_on(tab)
+  tab.click("How to play")
+  expect tab.is_visible("Keep out of rock, on or off")
+  expect tab.has_text(css(".help"), "unguided tips stay out of limestone and rain pockets")
+}
+
 test "a finger flips it, anywhere along its row" {
   tab = open_blank_tab()
   tab.add_touch_screen()

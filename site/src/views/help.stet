@@ -22,6 +22,11 @@ pub view Help(on.close) {
         "Each season they take the dampest crack beside them, and spend your sugar on it, unless you rest them. Arrows show what will grow."
       </li>
       <li>
+        <b>"Keep out of rock. "</b>
+        "While this switch is on, unguided tips stay out of limestone and rain pockets, and grow only in the soil and the cave. Nudges still go anywhere. "
+        "A tip that's held back spends nothing, and grows on once the switch is off. Flipping it is free, and it stays as you set it."
+      </li>
+      <li>
         <b>"Thicken or abandon. "</b>
         "Click a root. Thickening widens the thinnest stretches between it and the trunk, so more water rises, but upkeep goes up. Abandoning cuts off all that lies beyond it."
       </li>
