@@ -5,7 +5,7 @@ import ./fig { Fig, Ledger }
 import ./land { Land }
 import ./roots { girth_worth, hangs_from, is_cut_at, is_cut_off, stays_in_place, thicker, trunk }
 import ./routes { Route, find_route }
-import ./turns { carries_tips_over }
+import ./turns { carries_tips_over, is_in_rock }
 import ./water { Flow, rise }
 
 // A `root` is a position among the fig's roots, and a `goal` is one among the land's spots.
@@ -156,6 +156,21 @@ pub fn Game.play(edit self, move: Move) -> Bool {
   claim if result and move == :pass_season {
     growth = @fig.growth_since(before.size, @land, forecast[old @history.size])
     growth.serves_every_tip(tips, @fig.tips) and growth.is_all_from(tips)
+  }
+
+  // The switch can be flipped while the game lasts, and nothing else moves it.
+  spec was_on = (old @fig).keeps_out_of_rock
+  claim if move is :keep_out_of_rock(is_on) { result == (not old @is_over() and is_on != was_on) }
+  claim (@fig.keeps_out_of_rock != was_on) == (result and move is :keep_out_of_rock(_))
+
+  // While it's on, the player never pays for a root in rock that they didn't ask for.
+  claim if was_on {
+    every at in before.size..@fig.roots.all.size {
+      spot = @fig.roots.all[at].spot
+      if is_in_rock(spot, @land) {
+        any tip in tips { tip.course.has(spot) }
+      }
+    }
   }
 
   if @is_over() or not @has_subject(move) { return false }

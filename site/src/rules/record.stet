@@ -13,6 +13,9 @@ pub fn Record.replay(self, land: Land) -> Game {
   claim result.history.size <= @moves.count(move => move == :pass_season)
   claim result.is_over() or result.history.size == @moves.count(move => move == :pass_season)
 
+  // A new game has the switch off, and so does one that was saved before there was a switch.
+  claim if result.fig.keeps_out_of_rock { @moves.has(:keep_out_of_rock(true)) }
+
   var game = Game(land)
   for done, move in @moves {
     spec seasons = @moves[..done].count(made => made == :pass_season)
