@@ -190,6 +190,11 @@ pub fn Fig.thicken(edit self, root: Size) -> Bool {
   // The sugar that's spent is just what the extra girth is worth.
   claim @sugar + girth_worth(@roots.all) == old @sugar + girth_worth((old @roots).all)
 
+  // No stretch goes up by more than one girth.
+  claim every at, was in (old @roots).all {
+    @roots.all[at].girth == was.girth or @roots.all[at].girth == thicker(was.girth)
+  }
+
   price = @price_to_thicken(root)
   if price > @sugar { return false }
   @sugar -= price
