@@ -33,7 +33,7 @@ test "a move that isn't possible is skipped, and those after it still count" {
   expect game.season() == 1 and game.fig.roots.living() == [2, 3, 4]
 }
 
-// If this or one of the next two tests fails, a change has altered the games that people have
+// If this or one of the next three tests fails, a change has altered the games that people have
 // saved.
 test "a game that was saved earlier comes out as it did" {
   record = json.decode<Record>("""
@@ -79,4 +79,16 @@ test "so does one whose tip was left to wander in the rock" {
   spots = game.fig.roots.all.map(root => root.spot)
   expect spots.filter(at => game.land.spots[at].ground != :soil) == [44, 57, 58, 43, 45, 42, 54]
   expect game.history.map(ledger => ledger.sugar) == [14, 16, 19, 12, 18, 31]
+}
+
+test "and so does one that was kept out of rock, if no tip turned aside" {
+  record = json.decode<Record>("""
+    \{"seed":2,"moves":[\{"reach":44},"pass_season",\{"keep_out_of_rock":true},"pass_season",
+    "pass_season",\{"reach":58},"pass_season","pass_season",\{"keep_out_of_rock":false},
+    "pass_season"]}
+    """)
+  game = record.replay(carve(record.seed))
+  expect game.fig.roots.all.map(root => root.spot)
+    == [0, 6, 7, 19, 32, 44, 5, 8, 4, 9, 3, 10, 57, 58, 15, 22, 2, 21, 45, 1, 20]
+  expect game.history.map(ledger => ledger.sugar) == [14, 21, 31, 22, 30, 42]
 }
