@@ -78,6 +78,26 @@ test "the sum and the arrows follow it and its undoing, and a held tip grows on 
   expect unguided_spots(tab) == [57, 15, 22] and sugar(tab) == "27"
 }
 
+test "a tip waits while rock is its dampest crack, and takes the soil once that's damper" {
+  tab = open_game(moves: [:pass_season, :pass_season])
+  click_spot(tab, 30)
+  pass_season(tab)
+
+  // The rock at 43 is 36% damp, and the soil at 29 and 31 is 30%.
+  expect sugar(tab) == "34" and budget(tab)[2..] == ["−9", "31"] and shows_arrow(tab, 30, 43)
+  expect promise(tab) == "Then the fig dies in the fourth season of year 4"
+  tab.click(rock_switch)
+  expect budget(tab)[2..] == ["−4", "36"]
+  for beside in [43, 29, 31] { expect not shows_arrow(tab, 30, beside) }
+
+  // The rains bring the soil to 48%.
+  pass_season(tab)
+  expect unguided_spots(tab) == [30, 15, 22] and sugar(tab) == "36"
+  expect is_on(tab) and budget(tab)[2..] == ["−6", "43"] and shows_arrow(tab, 30, 29)
+  pass_season(tab)
+  expect unguided_spots(tab) == [29, 2, 21]
+}
+
 test "a nudge still goes through rock, and its tip is held where it ends" {
   tab = open_at_the_rock()
   tab.click(rock_switch)
