@@ -118,6 +118,7 @@ test "whatever is played, roots keep to the cracks, one to a spot" (moves: List<
 
 test "in a whole game that's left alone, no tip passes over a damper crack" (seed: Int) {
   var game = Game(carve(seed))
+  if each(false, true) { expect game.play(:keep_out_of_rock(true)) }
   while game.after(:pass_season) is some(next) {
     (roots, spots, weather) = (next.fig.roots, next.land.spots, game.weather())
     for root in roots.all[game.fig.roots.all.size..] {

@@ -131,15 +131,16 @@ fn Model.grow(edit self, land: Land, season: u8) {
   }
 
   // Of cracks that are equally damp, a tip takes the cheapest, and then the one that's listed
-  // first.
+  // first. If that's rock and the switch is on, it waits.
   for tip in @tips.filter(tip => tip.course.size == 0) {
     by_dampness = @open_cracks(tip.root, land)
-      .filter(
-        crack => not @keeps_out_of_rock
-          or land.spots[crack.to].ground is :soil | :roof | :air | :pool
-      )
       .sorted_by(crack => (-dampness(land.spots[crack.to], season), toll(land.spots[crack.to])))
-    grown = if by_dampness.first() is some(crack) { @enter(tip.root, crack, land) } else { none }
+    grown = match by_dampness.first() {
+      some(crack) if @keeps_out_of_rock and land.spots[crack.to].ground is :rock | :pocket => none
+      some(crack) => @enter(tip.root, crack, land)
+      none => none
+    }
+
     moved.push(Tip { root: grown else tip.root })
   }
 

@@ -1,4 +1,4 @@
-import ./land { Ground }
+import ./land { Dampness, Ground, Spot }
 import ./samples { well, well_roots }
 
 // Grows tips in the well for a season, and gives the spots that they filled and the cost.
@@ -71,14 +71,37 @@ test "a tip at a dead end stops being a tip" {
   expect tips.is_empty()
 }
 
-test "a tip that's kept out of rock passes over damper rock for the soil" {
+// Where a tip on the trunk grows in one season, if it does.
+fn crack_taken(land: Land, sugar: Int, weather: Weather, is_on: Bool) -> Size? {
+  var roots = Roots(), tips: List<Tip> = [Tip { root: 0 }]
+  _ = grow(edit tips, edit roots, sugar, land, weather, keeps_out_of_rock: is_on)
+  roots.all.get(1)?.spot
+}
+
+test "a tip that's kept out of rock waits beside damper rock, but takes soil that's as damp" {
   var land = well()
   land.spots[1].ground = each(Ground.rock, :pocket)
-  for (is_on, taken) in [(false, 1), (true, 2)] {
-    var roots = Roots(), tips: List<Tip> = [Tip { root: 0 }]
-    _ = grow(edit tips, edit roots, 99, land, :rain, keeps_out_of_rock: is_on)
-    expect roots.all[1..].map(root => root.spot) == [taken]
+  expect crack_taken(land, 99, :rain, false) == 1 and crack_taken(land, 99, :rain, true) is none
+  land.spots[2].layer = 0
+  expect crack_taken(land, 99, :rain, false) == 2 and crack_taken(land, 99, :rain, true) == 2
+}
+
+type Layer = Size where it < 10
+
+test "on any ground, the switch only stops a tip that would enter rock, and never turns one" (
+  beside: List<(Ground, Layer, Dampness)>,
+  sugar: u8,
+  weather: Weather,
+) {
+  var land = Land { spots: [Spot { x: 0.0, y: 0.0, ground: :soil }] }
+  for (ground, layer, seep) in beside {
+    spot = land.add(Spot { x: 0.0, y: 50.0, ground, layer, seep })
+    land.join(0, spot)
   }
+
+  free = crack_taken(land, sugar, weather, false)
+  is_rock = free is some(spot) and land.spots[spot].ground is :rock | :pocket
+  expect crack_taken(land, sugar, weather, true) == if is_rock { none } else { free }
 }
 
 test "with only rock beside it, it spends nothing and is still a tip" {

@@ -43,17 +43,15 @@ pub spec fn is_in_rock(spot: Size, land: Land) -> Bool {
   spot < land.spots.size and land.spots[spot].ground is :rock | :pocket
 }
 
-// Whether an unguided tip may not enter a spot, when the roots are those in `all`.
-spec fn Growth.is_closed(self, spot: Size, all: [Root]) -> Bool {
-  is_filled(all, spot) or (@keeps_out_of_rock and is_in_rock(spot, @land))
-}
-
-// Whether a crack leads from a root to an open spot, and none leads to a damper one.
-spec fn Growth.is_dampest(self, crack: Crack, root: Int, all: [Root]) -> Bool {
-  cracks = cracks_from(root, all, @land)
-  cracks.has(crack) and not @is_closed(crack.to, all) and every other in cracks {
-    @is_closed(other.to, all)
-      or dampness_at(other.to, @land, @weather) <= dampness_at(crack.to, @land, @weather)
+// Whether a crack leads from a root to an empty spot, none leads to a damper one, and none that's
+// as damp is cheaper. The switch has no say in this.
+spec fn is_dampest(crack: Crack, root: Int, all: [Root], land: Land, weather: Weather) -> Bool {
+  (cracks, dampness) = (cracks_from(root, all, land), dampness_at(crack.to, land, weather))
+  cracks.has(crack) and not is_filled(all, crack.to) and every other in cracks {
+    is_filled(all, other.to)
+      or dampness_at(other.to, land, weather) < dampness
+      or (dampness_at(other.to, land, weather) == dampness
+        and toll_at(other.to, land) >= toll_at(crack.to, land))
   }
 }
 
@@ -61,21 +59,25 @@ pub spec fn is_boxed_in(root: Int, all: [Root], land: Land) -> Bool {
   every crack in cracks_from(root, all, land) { is_filled(all, crack.to) }
 }
 
-// Whether a root is new, and took the dampest crack that the older ones had left open.
+// Whether the switch keeps unguided tips out of a spot.
+spec fn Growth.bars(self, spot: Size) -> Bool { @keeps_out_of_rock and is_in_rock(spot, @land) }
+
+// Whether a root is new, and took the dampest crack that the older ones had left empty, which the
+// switch didn't bar.
 spec fn Growth.took_dampest(self, at: Int) -> Bool {
   if not 0 <= @first_new <= at < @all.size { return false }
   root = @all[at]
-  @is_dampest(Crack { to: root.spot, length: root.length }, root.parent, @all[..at])
+  is_dampest(Crack { to: root.spot, length: root.length }, root.parent, @all[..at], @land, @weather)
+    and not @bars(root.spot)
 }
 
-// The only reasons for an unguided tip to stay put: no crack is open, or it can pay for no dampest
-// one.
+// The only reasons for an unguided tip to stay put: it's boxed in, or its dampest crack is too dear
+// or is barred.
 spec fn Growth.has_to_wait(self, root: Int) -> Bool {
-  cracks = cracks_from(root, @all, @land)
-  (every crack in cracks { @is_closed(crack.to, @all) })
-    or ((any crack in cracks { @is_dampest(crack, root, @all) }) and every crack in cracks {
-      if @is_dampest(crack, root, @all) { toll_at(crack.to, @land) > @sugar_left }
-    })
+  is_boxed_in(root, @all, @land) or any crack in cracks_from(root, @all, @land) {
+    is_dampest(crack, root, @all, @land, @weather)
+      and (toll_at(crack.to, @land) > @sugar_left or @bars(crack.to))
+  }
 }
 
 // Whether an unguided tip was right to go from one root to another, or to stay on the same one.
