@@ -192,6 +192,7 @@ test "K flips it each way, as the help says" {
   tab.click("How to play")
   expect tab.is_visible("Keep out of rock, on or off")
   expect tab.has_text(css(".help"), "unguided tips stay out of limestone and rain pockets")
+  expect tab.has_text(css(".help"), "waits, and doesn't take a drier one")
 }
 
 test "a finger flips it, anywhere along its row" {

@@ -22,33 +22,19 @@ pub spec fn are_on_living_roots(tips: [Tip], all: [Root]) -> Bool {
   every tip in tips { tip.root < all.size and all[tip.root].is_living }
 }
 
-// The dampest of the cracks that lead from a spot to one that no living root fills, leaving out the
-// rock if tips are kept out of it. Among equals, it's the cheapest.
-pub fn dampest_crack(
-  from: Size,
-  roots: Roots,
-  land: Land,
-  weather: Weather,
-  keeps_out_of_rock: Bool,
-) -> Crack? {
+// The dampest of the cracks that lead from a spot to one that no living root fills. Among equals,
+// it's the cheapest.
+pub fn dampest_crack(from: Size, roots: Roots, land: Land, weather: Weather) -> Crack? {
   spec cracks = land.spots[from].cracks
-  claim (result is none) == (every crack in cracks {
-    roots.fills(crack.to) or (keeps_out_of_rock and is_in_rock(crack.to, land))
-  })
-
-  claim if result is some(chosen) { not (keeps_out_of_rock and is_in_rock(chosen.to, land)) }
+  claim (result is none) == (every crack in cracks { roots.fills(crack.to) })
   claim if result is some(chosen) {
     cracks.has(chosen) and not roots.fills(chosen.to) and every other in cracks {
       roots.fills(other.to)
-        or (keeps_out_of_rock and is_in_rock(other.to, land))
         or land.spots[other.to].dampness(weather) <= land.spots[chosen.to].dampness(weather)
     }
   }
 
-  open = land.spots[from].cracks.filter(
-    crack => not roots.fills(crack.to)
-      and not (keeps_out_of_rock and land.spots[crack.to].ground.is_rock())
-  )
+  open = land.spots[from].cracks.filter(crack => not roots.fills(crack.to))
   open.max_by(crack => (land.spots[crack.to].dampness(weather), -land.toll(crack.to)))
 }
 
@@ -67,15 +53,11 @@ fn Tip.advance(
   claim result == 0 or 0 < result <= sugar
   claim roots.worth(land) == (old roots).worth(land) + result
 
-  // An unguided tip takes the dampest crack that it can reach, or waits until it can pay for that.
+  // An unguided tip takes the dampest crack that it can reach, or waits until it may and can pay.
   claim if not old @is_guided() {
-    match dampest_crack(
-      (old roots).all[old @root].spot,
-      old roots,
-      land,
-      weather,
-      keeps_out_of_rock,
-    ) {
+    match dampest_crack((old roots).all[old @root].spot, old roots, land, weather) {
+      some(crack) if keeps_out_of_rock and is_in_rock(crack.to, land) =>
+        roots.all == (old roots).all
       some(crack) if land.toll(crack.to) <= sugar => roots.all
         == (old roots).all + [Root { spot: crack.to, parent: old @root, length: crack.length }]
       else => roots.all == (old roots).all
@@ -100,8 +82,10 @@ fn Tip.advance(
   from = roots.all[@root].spot
   crack = match @course.first() {
     some(next) => land.crack_between(from, next) else panic("a course keeps to the cracks")
-    none => dampest_crack(from, roots, land, weather, keeps_out_of_rock) else return 0
+    none => dampest_crack(from, roots, land, weather) else return 0
   }
+
+  if keeps_out_of_rock and not @is_guided() and land.spots[crack.to].ground.is_rock() { return 0 }
 
   // Courses can overlap. A tip that finds its way already grown goes on from there.
   var cost = 0
@@ -181,7 +165,8 @@ pub fn grow(
   spec queue = tips
   var spent = 0
   for turn, edit tip in tips {
-    // A later tip can't take the crack that an earlier one waits for, since it can't pay either.
+    // A later tip can't take the crack that an earlier one waits for, since it can't pay either, or
+    // is kept out of the rock too.
     invariant every done in 0..turn {
       if queue[done].course.size == 0 {
         tips[done].course.size == 0

@@ -23,8 +23,8 @@ pub view Help(on.close) {
       </li>
       <li>
         <b>"Keep out of rock. "</b>
-        "While this switch is on, unguided tips stay out of limestone and rain pockets, and grow only in the soil and the cave. Nudges still go anywhere. "
-        "A tip that's held back spends nothing, and grows on once the switch is off. Flipping it is free, and it stays as you set it."
+        "While this switch is on, unguided tips stay out of limestone and rain pockets. Nudges still go anywhere. "
+        "A tip whose dampest crack is in the rock waits, and doesn't take a drier one. It spends nothing, and chooses afresh each season. Flipping it is free, and it stays as you set it."
       </li>
       <li>
         <b>"Thicken or abandon. "</b>
