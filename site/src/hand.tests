@@ -138,3 +138,48 @@ test "a nudge can be made though the fig will die before it gets there" {
   click_spot(tab, 49)
   expect saved_moves(tab).last() == :reach(49)
 }
+
+fn click_at(tab: BrowserTab, x: F64, y: F64) {
+  tab.point_at(css("canvas"), x, y)
+  tab.pointer_down()
+  tab.pointer_up()
+}
+
+test "a click or a tap partway down a root in the cave chooses it, and makes no nudge" {
+  (game, moves) = play_through(:patient, 2, last_season: 18)
+  tab = open_game(moves: moves)
+  if each(false, true) {
+    tab.finger_down(css("canvas"), 369.0, 775.0)
+    tab.finger_up()
+  } else {
+    click_at(tab, 369.0, 775.0)
+  }
+
+  expect saved_moves(tab) == moves and budget(tab)[2] == "−5"
+  tab.click("Abandon")
+  expect saved_moves(tab) == moves + [:abandon(root_at(game, 148))]
+}
+
+test "that root can be pointed at and dragged from there, and the spot beside it still answers" {
+  (game, moves) = play_through(:patient, 2, last_season: 18)
+  tab = open_game(moves: moves)
+  click_spot(tab, 149)
+  tab.point_at(css("canvas"), 369.0, 775.0)
+  expect caption_in(tab) == "Choose this root. In the cave's air, 90% damp."
+  tab.pointer_down()
+  point_at(tab, 149)
+  tab.pointer_up()
+  expect saved_moves(tab) == moves + [:call_off(149), :nudge(root_at(game, 148), 149)]
+  for _ in 0..2 { tab.click("Undo") }
+  click_at(tab, 391.0, 785.0)
+  expect saved_moves(tab) == moves + [:reach(151)] and budget(tab)[2] == "−13"
+}
+
+test "a click on a root that hangs into the pool chooses it, and not its neighbor" {
+  (game, moves) = play_through(:patient, 2, last_season: 20)
+  tab = open_game(moves: moves)
+  click_at(tab, 390.0, 819.0)
+  expect tab.texts(css(".deed span"))[1].starts_with("1 stretch:")
+  tab.press("a")
+  expect saved_moves(tab) == moves + [:abandon(root_at(game, 152))]
+}
