@@ -7,8 +7,14 @@ import ./rules/outlook { Verdict, Wait, wait_for }
 import ./rules/roots { trunk }
 import ./rules/routes { Route, known_spots }
 
-// How far from a spot a click may land.
+// How far from a spot or a root a click may land.
 const grasp = 36.0
+
+// A click this near a spot is right on it. That takes in the largest bead, and a tip's dot.
+const bead_radius = 5.0
+
+// The earlier case wins, whichever is nearer.
+type Hit = on_spot | on_root | miss
 
 pub type Aim =
   | choose(root: Size)
@@ -17,19 +23,22 @@ pub type Aim =
   | call_off
   | out_of_reach
 
-// The nearest known spot. A point along a stretch of root counts as the spot where that ends.
+// The known spot that a place is right on, or else the root that it's on, or else the nearest of
+// either. A stretch of root counts as the spot where it ends.
 pub fn spot_near(game: Game, place: Point) -> Size? {
-  var nearby = List<(F64, Size)>()
+  var nearby = List<(Hit, F64, Size)>()
   for spot in known_spots(game.fig.roots, game.land) {
-    nearby.push((game.land.spots[spot].distance_to(place.x, place.y), spot))
+    gap = (place - place_of(game.land.spots[spot])).length()
+    nearby.push((if gap <= bead_radius { :on_spot } else { :miss }, gap, spot))
   }
 
   strands = strands_of(game)
   for root in game.fig.roots.living() {
-    nearby.push(((strands[root].at(0.5) - place).length(), game.fig.roots.all[root].spot))
+    (gap, is_on) = strands[root].gap_to(place)
+    nearby.push((if is_on { :on_root } else { :miss }, gap, game.fig.roots.all[root].spot))
   }
 
-  (distance, spot) = try nearby.min_by(candidate => candidate.0)
+  (_, distance, spot) = try nearby.min_by(((hit, gap, _)) => (Int(hit), gap))
   if distance <= grasp { spot } else { none }
 }
 

@@ -148,3 +148,7 @@ test "a click within a pixel or two of a known spot means it, even where roots m
     expect spot_near(game, place_of(game.land.spots[spot]) + slip) == spot
   }
 }
+
+test "a click on the trunk, above where its roots begin, means the trunk" {
+  expect spot_near(left_alone(0), point(each(-3.0, 0.0, 3.0), each(215.0, 226.5, 238.0))) == 0
+}

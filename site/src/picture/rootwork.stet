@@ -7,7 +7,7 @@ import ../rules/roots { Roots, trunk }
 import ../rules/water { Flow, drops_a_unit }
 import ./brush { Pen, between, bumps, dot, line, mix, point, ribbon, ring, sample }
 import ./scene { Scene }
-import ./strands { Strand, width_of }
+import ./strands { Strand, outline_width, width_of }
 
 const living_wood = "#efd6a4"
 const dead_wood = "rgb(150 140 130 / 0.5)"
@@ -32,14 +32,22 @@ pub fn paint_roots(pen: Pen, scene: Scene, strands: [Strand], shown: [Size]) {
   }
 
   // Each coat goes on every root before the next, so that no outline is drawn across a joint.
-  for (margin, color) in [(2.0, "rgb(40 24 12 / 0.45)"), (0.0, "#c79f68"), (-1.6, living_wood)] {
+  for (margin, color) in [
+    (outline_width, "rgb(40 24 12 / 0.45)"),
+    (0.0, "#c79f68"),
+    (-1.6, living_wood),
+  ] {
     for at in shown {
       grown = scene.grown_share(at)
       if grown == 0.0 { continue }
-      width = width_of(roots[at].girth)
-      flare = min(width_of(roots[roots[at].parent].girth), width * 1.6)
-      end_width = if strands[at].to.y > pool_y { 1.7 } else { width }
-      ribbon(pen, strands[at].path(grown: grown), flare + margin, end_width + margin, color)
+      strand = strands[at]
+      ribbon(
+        pen,
+        strand.path(grown: grown),
+        strand.first_width + margin,
+        strand.last_width + margin,
+        color,
+      )
     }
   }
 

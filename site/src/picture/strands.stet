@@ -1,10 +1,21 @@
 // The shape of each stretch of root: a curve that flows out of its parent and into its first child.
 import math { pi }
 import ../rules/game { Game }
+import ../rules/karst { pool_y }
 import ../rules/roots { Girth }
-import ./brush { Point, bumps, place_of, point, sample }
+import ./brush { Point, bumps, mix, place_of, point, sample }
 
-pub data Strand { from: Point, to: Point, leaving: Point, arriving: Point }
+pub data Strand {
+  from: Point,
+  to: Point,
+  leaving: Point,
+  arriving: Point,
+  first_width: F64,
+  last_width: F64,
+}
+
+// What a root's dark outline adds to its width.
+pub const outline_width = 2.0
 
 pub table width_of(girth: Girth) -> F64 {
   :thread => 2.4
@@ -17,8 +28,19 @@ pub table width_of(girth: Girth) -> F64 {
 pub fn strands_of(game: Game) -> List<Strand> {
   roots = game.fig.roots.all
   ends = roots.map(root => place_of(game.land.spots[root.spot]))
+  widths = roots.map(root => width_of(root.girth))
   down = point(0.0, 1.0)
-  var strands: List<Strand> = [Strand { from: ends[0], to: ends[0], leaving: down, arriving: down }]
+  var strands: List<Strand> = [
+    Strand {
+      from: ends[0],
+      to: ends[0],
+      leaving: down,
+      arriving: down,
+      first_width: widths[0],
+      last_width: widths[0],
+    },
+  ]
+
   for at in 1..roots.size {
     parent = strands[roots[at].parent]
     heading = (ends[at] - parent.to).normalize_or_zero()
@@ -29,6 +51,8 @@ pub fn strands_of(game: Game) -> List<Strand> {
       to: ends[at],
       leaving: (parent.arriving + heading * 0.35).normalize_or_zero(),
       arriving: (heading + onward).normalize_or_zero(),
+      first_width: min(widths[roots[at].parent], widths[at] * 1.6),
+      last_width: if ends[at].y > pool_y { 1.7 } else { widths[at] },
     })
   }
 
@@ -49,4 +73,19 @@ pub fn Strand.at(self, share: F64) -> Point {
 
 pub fn Strand.path(self, grown: F64 = 1.0) -> List<Point> {
   sample(12, share => @at(share * grown))
+}
+
+// How far a place is from the middle of the strand as it's drawn, and whether it's on the strand.
+pub fn Strand.gap_to(self, place: Point) -> (F64, Bool) {
+  path = @path()
+  pieces = path.size - 1
+  gaps = List.filled_by(pieces, at => {
+    (span, offset) = (path[at + 1] - path[at], place - path[at])
+    share = (offset.dot(span) / span.length_squared()).clamp(0.0, 1.0)
+    gap = (offset - span * share).length()
+    width = mix(@first_width, @last_width, (F64(at) + share) / F64(pieces)) + outline_width
+    (gap, gap <= width / 2.0)
+  })
+
+  gaps.min_by(gap => gap.0) else panic("a path has pieces")
 }
