@@ -96,6 +96,11 @@ async function restartGraphics() {
   await until("the canvases are restored", () => evaluate(areRestored));
 }
 
+// Does to one canvas what the browser does as it loses or restores it.
+function wipe(at, event) {
+  return evaluate(`pens[${at}].reset(); pens[${at}].canvas.dispatchEvent(new Event("${event}"))`);
+}
+
 // This runs in the page. Even with no canvas lost, a picture that's painted again can differ by a
 // level or two in 255.
 async function areAlike(...pictures) {
@@ -138,6 +143,23 @@ try {
 
   const { moves } = JSON.parse(await evaluate("localStorage.game"));
   assert.deepEqual(moves, [{ keep_out_of_rock: true }, { reach: 10 }]);
+
+  // Canvases come back one by one. Whichever is last, the picture is whole, and shows a season that
+  // passed meanwhile. A fig that's left alone dies in its 23rd, so N counts only once.
+  const ended = await open(Array(23).fill("pass_season"));
+  await open(Array(22).fill("pass_season"));
+  for (let at = 0, count = await evaluate("pens.length"); at < count; at++) {
+    await wipe(at, "contextlost");
+    await press("n");
+    await picture();
+    await wipe(at, "contextrestored");
+    await comesBack(ended, `when canvas ${at} is restored last`);
+  }
+
+  for (const time of [1, 2]) {
+    await restartGraphics();
+    await comesBack(ended, `in a game that has ended, after restart ${time}`);
+  }
 } finally {
   server.close();
   send("Browser.close").catch(() => {});
