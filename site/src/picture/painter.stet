@@ -33,6 +33,15 @@ pub fn Painter.of(canvas: HTMLCanvasElement) -> Painter? {
   }
 }
 
+fn Painter.pens(self) -> List<Pen> { [@screen, @scenery, @still, @fading] }
+
+// A canvas that the browser has lost comes back blank, with its pen reset, and each comes back in
+// its own time. Taking away the screen's width has `fit` set them all up again.
+pub fn Painter.refit_when_restored(self) {
+  screen = @screen.canvas
+  for pen in @pens() { pen.canvas.on_contextrestored(_ => screen.width = 0) }
+}
+
 // Gives each canvas a pixel for each of the screen's. Returns true if that wiped the picture.
 pub fn Painter.fit(self) -> Bool {
   canvas = @screen.canvas
@@ -42,7 +51,7 @@ pub fn Painter.fit(self) -> Bool {
   if canvas.width == width and canvas.height == height { return false }
 
   camera = Camera(F64(width), F64(height))
-  for pen in [@screen, @scenery, @still, @fading] {
+  for pen in @pens() {
     pen.canvas.width = width
     pen.canvas.height = height
     pen.translate(camera.origin.x, camera.origin.y)

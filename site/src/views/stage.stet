@@ -10,6 +10,7 @@ const seconds_a_change = 0.9
 
 fn animate(canvas: HTMLCanvasElement) {
   var painter = Painter.of(canvas) else return
+  painter.refit_when_restored()
   var scene = Scene(play.game), changed_at = 0.0
   loop {
     seconds = await Window.next_frame() / 1000.0
