@@ -4,6 +4,7 @@ import ./aim { spot_toward }
 import ./picture/brush { point }
 import ./rules/game { Game }
 import ./rules/land { trunk_spot }
+import ./rules/outlook { root_at }
 import ./rules/players { play_through, wither_with_a_tip }
 import ./steps { drag, far_left, left_root, left_tip, open_game, point_at, right_tip, saved_moves }
 
@@ -59,6 +60,7 @@ fn walk(tab: BrowserTab, game: Game, from: Size, to: Size) {
   var ways = Map<Size, List<Text>>()
   ways[from] = []
   while not ways.has(to) {
+    found = ways.size
     for spot, way in copy ways {
       for (key, x, y) in [
         ("left", -1.0, 0.0), ("right", 1.0, 0.0), ("up", 0.0, -1.0), ("down", 0.0, 1.0),
@@ -67,9 +69,23 @@ fn walk(tab: BrowserTab, game: Game, from: Size, to: Size) {
         if not ways.has(next) { ways[next] = way + [key] }
       }
     }
+
+    expect ways.size > found
   }
 
   for key in ways[to] { tab.press(key) }
+}
+
+test "the arrows get to spots that lie between those they'd rather go to, and Enter acts there" {
+  set_time_limit(120s)
+  (seed, season, spot) = each((1077, 0, 15), (1109, 0, 11), (1035, 5, 16), (1040, 14, 91))
+  (game, moves) = play_through(:patient, seed, last_season: season)
+  tab = open_game(moves: moves, seed: seed)
+  tab.focus(css("canvas"))
+  walk(tab, game, trunk_spot, spot)
+  for key in ["enter", "a"] { tab.press(key) }
+  expect saved_moves(tab)
+    == moves + [if spot == 16 { :abandon(root_at(game, 16)) } else { :reach(spot) }]
 }
 
 test "the keys can do whatever a drag can, from any root" {

@@ -7,15 +7,15 @@ import ./rules/record { Record }
 
 pub const land = carve(2)
 
-// Opens the first land after some moves, in a window where the canvas is 800 by 1,000 pixels. Each
+// Opens a land after some moves, in a window where the canvas is 800 by 1,000 pixels. Each
 // pixel is then one unit of the land, and the trunk is 400 from the left.
-pub fn open_game(moves: List<Move> = []) -> BrowserTab {
+pub fn open_game(moves: List<Move> = [], seed: Int = 2) -> BrowserTab {
   tab = open_blank_tab()
   tab.resize(1168, 1000)
   tab.set_frame_rate(4)
   tab.visit("/")
-  if not moves.is_empty() {
-    tab.store(:local, "game", json.encode(Record { seed: 2, moves }))
+  if not moves.is_empty() or seed != 2 {
+    tab.store(:local, "game", json.encode(Record { seed, moves }))
     tab.reload()
   }
 
