@@ -101,15 +101,3 @@ fn describe_spot(game: Game, at: Size) -> Text {
   spot = game.land.spots[at]
   "In {spot.ground.label}, {spot.dampness(game.weather())}% damp"
 }
-
-// The known spot that an arrow key leads to. One that's straight ahead beats one to the side.
-pub fn spot_toward(game: Game, from: Size, heading: Point) -> Size? {
-  var ahead = List<(F64, Size)>()
-  for spot in known_spots(game.fig.roots, game.land) {
-    offset = place_of(game.land.spots[spot]) - place_of(game.land.spots[from])
-    (along, aside) = (offset.dot(heading), offset.cross(heading).abs())
-    if along > 0.5 * aside { ahead.push((along + 2.0 * aside, spot)) }
-  }
-
-  (try ahead.min_by(candidate => candidate.0)).1
-}

@@ -3,7 +3,6 @@ import ./picture/brush { mix, point }
 import ./picture/strands { width_of }
 import ./rules/game { Move }
 import ./rules/karst { pool_y }
-import ./rules/land { Land, Spot }
 import ./rules/model { whim }
 import ./rules/outlook { left_alone, outlook_of, root_at }
 import ./rules/players { Player, play_through }
@@ -41,45 +40,18 @@ test "a nudge that the fig or the game won't last for says which" {
   }
 }
 
-test "the pointer and the arrow keys can each get to every known spot, and to no hidden one" {
+test "the pointer can get to every known spot, and to no hidden one" {
   (game, _) = play_through(:patient, each(1..=6), last_season: each(0, 9))
   known = known_spots(game.fig.roots, game.land)
   for at, spot in game.land.spots {
     expect (spot_near(game, place_of(spot)) == at) == known.has(at)
   }
-
-  expect_arrows_link_known_spots(game)
 }
 
-// Each arrow goes its own way, to a known spot, and some lead from any known spot to any other.
-fn expect_arrows_link_known_spots(game: Game) {
-  (spots, known) = (game.land.spots, known_spots(game.fig.roots, game.land))
-  var steps = List<(Size, Size)>()
-  for from in known {
-    for heading in [point(1.0, 0.0), point(-1.0, 0.0), point(0.0, 1.0), point(0.0, -1.0)] {
-      to = spot_toward(game, from, heading) else continue
-      expect known.has(to) and (place_of(spots[to]) - place_of(spots[from])).dot(heading) > 0.0
-      steps.push((from, to))
-    }
-  }
-
-  // Each spot can be got to from the trunk, and has a way back to it.
-  for links in [steps, steps.map(((from, to)) => (to, from))] {
-    var visited = Set<Size>(), waiting: List<Size> = [0]
-    while waiting.pop() is some(spot) {
-      if visited.add(spot) {
-        waiting.extend(links.filter(link => link.0 == spot).map(link => link.1))
-      }
-    }
-
-    expect visited == known
-  }
-}
-
-type Season = Size where it < 24
+pub type Season = Size where it < 24
 
 // The patient player's game, with some whims and a season after them, so that some roots are dead.
-fn some_game(seed: Int, season: Season) -> Game {
+pub fn some_game(seed: Int, season: Season) -> Game {
   var (game, _) = play_through(:patient, seed, last_season: season)
   var rng = random.new(seed)
   for _ in 0..4 { _ = game.play(whim(game, edit rng)) }
@@ -168,17 +140,4 @@ test "a click within a pixel or two of a known spot means it, even where roots m
 
 test "a click on the trunk, above where its roots begin, means the trunk" {
   expect spot_near(left_alone(0), point(each(-3.0, 0.0, 3.0), each(215.0, 226.5, 238.0))) == 0
-}
-
-test "on any land and in any season, the arrows link the known spots" (seed: Int, season: Season) {
-  expect_arrows_link_known_spots(some_game(seed, season))
-}
-
-// A small grid gives many spots that are level, or on a diagonal, or equally near.
-test "they also link spots that are scattered anyhow" (seed: Int) {
-  var rng = random.new(seed)
-  side = rng.between(3, 30)
-  cells = rng.sample(List.filled_by(side * side, cell => cell), rng.between(1, 2 * side))
-  spots = cells.map(cell => Spot { x: F64(cell % side), y: F64(cell / side), ground: :soil })
-  expect_arrows_link_known_spots(Game(Land { spots }))
 }

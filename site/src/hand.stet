@@ -1,7 +1,7 @@
 // The player's hand: what it's over, what it has hold of, and the root that it has chosen.
 import widgets/toasts
-import ./aim { Aim, Caption, aim_at, spot_near, spot_toward }
-import ./picture/brush
+import ./aim { Aim, Caption, aim_at, spot_near }
+import ./arrows { Arrow, arrow_steps }
 import ./picture/camera { Camera }
 import ./play
 import ./rules/land { trunk_spot }
@@ -75,9 +75,9 @@ pub fn lift(event: PointerEvent) {
 }
 
 // The arrow keys stand in for the pointer, starting from the trunk.
-pub fn step(across: F64, down: F64) {
+pub fn step(arrow: Arrow) {
   from = @cursor else trunk_spot
-  @cursor = spot_toward(play.game, from, brush.point(across, down)) else from
+  @cursor = arrow_steps(play.game).get((from, arrow)) else from
 }
 
 // Space stands in for a drag: it takes hold of a root, and at an empty spot it sends that root.

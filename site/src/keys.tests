@@ -1,7 +1,6 @@
 import random
 import test_tabs { BrowserTab, css, wait }
-import ./aim { spot_toward }
-import ./picture/brush { point }
+import ./arrows { Arrow, arrow_steps }
 import ./rules/game { Game }
 import ./rules/land { trunk_spot }
 import ./rules/outlook { root_at }
@@ -57,23 +56,22 @@ test "Space sends the root that it took hold of, and the next root that's only c
 
 // Presses the fewest arrow keys that take the cursor from one spot to another.
 fn walk(tab: BrowserTab, game: Game, from: Size, to: Size) {
-  var ways = Map<Size, List<Text>>()
+  steps = arrow_steps(game)
+  var ways = Map<Size, List<Arrow>>()
   ways[from] = []
   while not ways.has(to) {
     found = ways.size
     for spot, way in copy ways {
-      for (key, x, y) in [
-        ("left", -1.0, 0.0), ("right", 1.0, 0.0), ("up", 0.0, -1.0), ("down", 0.0, 1.0),
-      ] {
-        next = spot_toward(game, spot, point(x, y)) else continue
-        if not ways.has(next) { ways[next] = way + [key] }
+      for arrow in Arrow.all {
+        next = steps.get((spot, arrow)) else continue
+        if not ways.has(next) { ways[next] = way + [arrow] }
       }
     }
 
     expect ways.size > found
   }
 
-  for key in ways[to] { tab.press(key) }
+  for arrow in ways[to] { tab.press(arrow.name) }
 }
 
 test "the arrows get to spots that lie between those they'd rather go to, and Enter acts there" {

@@ -47,10 +47,10 @@ pub view Stage() {
     on.pointerup={hand.lift(event)}
     on.pointercancel={hand.withdraw()}
     on.pointerleave={hand.withdraw()}
-    on.keydown.left.prevent={hand.step(-1.0, 0.0)}
-    on.keydown.right.prevent={hand.step(1.0, 0.0)}
-    on.keydown.up.prevent={hand.step(0.0, -1.0)}
-    on.keydown.down.prevent={hand.step(0.0, 1.0)}
+    on.keydown.left.prevent={hand.step(:left)}
+    on.keydown.right.prevent={hand.step(:right)}
+    on.keydown.up.prevent={hand.step(:up)}
+    on.keydown.down.prevent={hand.step(:down)}
     on.keydown.enter={if not event.repeat { hand.act() }}
     on.keydown.space.prevent={if not event.repeat { hand.grip() }}
     on.mount={await animate(element)}
