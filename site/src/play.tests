@@ -1,7 +1,7 @@
 import json
-import test_tabs { BrowserTab, wait }
+import test_tabs { BrowserTab, css, wait }
 import ./rules/players { play_through }
-import ./steps { click_spot, far_left, left_tip, open_game, saved_moves }
+import ./steps { click_spot, far_left, gauges, left_tip, open_game, pass_season, saved_moves }
 
 with test_tabs
 
@@ -57,4 +57,26 @@ test "a tab only changes the game that it shows, and catches up if it's behind" 
   if change == :try_again { return }
   change.make(tab)
   expect tab.stored(:local, "game") != elsewhere
+}
+
+const unread_notice = "Your saved game couldn't be read, so this is a new one."
+
+fn open_with_save(text: Str) -> BrowserTab {
+  tab = open_game()
+  tab.store(:local, "game", text, is_heard: false)
+  tab.reload()
+  tab
+}
+
+test "a save that can't be read gives a notice until the first move, and its text is kept" {
+  set_time_limit(120s)
+  text = each("not json", `{"seed":2,"moves":["pass_se`)
+  tab = open_with_save(text)
+  expect gauges(tab)[4] == "14" and tab.is_visible(unread_notice)
+  wait(1m)
+  expect tab.is_visible(unread_notice)
+  pass_season(tab)
+  expect not tab.is_visible(unread_notice) and tab.stored(:local, "game.unread") == text
+  tab.reload()
+  expect gauges(tab)[4] == "19" and not tab.is_visible(unread_notice)
 }
