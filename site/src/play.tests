@@ -65,6 +65,7 @@ fn open_with_save(text: Str) -> BrowserTab {
   tab = open_game()
   tab.store(:local, "game", text, is_heard: false)
   tab.reload()
+  wait(500ms)
   tab
 }
 
@@ -78,5 +79,68 @@ test "a save that can't be read gives a notice until the first move, and its tex
   pass_season(tab)
   expect not tab.is_visible(unread_notice) and tab.stored(:local, "game.unread") == text
   tab.reload()
+  wait(500ms)
   expect gauges(tab)[4] == "19" and not tab.is_visible(unread_notice)
+}
+
+test "there's a notice just when something is saved that isn't a game" {
+  set_time_limit(120s)
+  tab = open_game()
+  expect not tab.is_visible(unread_notice)
+  whole = json.encode(Record { seed: 7, moves: [:thicken(1), :pass_season] })
+  cut_short = List.filled_by(4, quarter => "{whole.first_bytes(whole.size * quarter / 4)}")
+  misshapen: List<Text> = [
+    "null",
+    `{}`,
+    `{"seed":2,"moves":["fly"]}`,
+    `{"seed":2,"moves":[{"rest":-1}]}`,
+  ]
+  games: List<Text> = [whole, `{"seed":2}`, `{"seed":2,"moves":[{"abandon":0}]}`]
+  for text in cut_short + misshapen + games {
+    tab.store(:local, "game", text, is_heard: false)
+    tab.reload()
+    wait(500ms)
+    expect tab.is_visible(unread_notice) == not games.has(text)
+  }
+}
+
+test "a screen reader hears the notice, since it comes into a live region that's already there" {
+  tab = open_with_save("not json")
+  tab.reload()
+  expect tab.attribute(css(".toasts"), "aria-live") == "polite" and tab.count(css(".toast")) == 0
+  wait(500ms)
+  expect tab.has_text(css(".toasts"), unread_notice)
+}
+
+test "the notice outlasts all that isn't a move, and stays away once it's dismissed" {
+  tab = open_with_save("not json")
+  click_spot(tab, left_tip)
+  for key in ["escape", "u", "t", "a"] { tab.press(key) }
+  for button in ["How to play", "Back to the fig"] { tab.click(button) }
+  expect tab.is_visible(unread_notice)
+  tab.click(each("OK", "Dismiss"))
+  wait(1s)
+  expect not tab.is_visible(unread_notice) and tab.stored(:local, "game") == "not json"
+}
+
+test "any move ends the notice for good, even if it can't be saved and is undone" {
+  set_time_limit(120s)
+  change = each(Change.all.filter(kind => kind is not :undo | :try_again))
+  tab = open_with_save("not json")
+  expect tab.is_visible(unread_notice)
+  tab.set_storage_full(true)
+  change.make(tab)
+  expect not tab.is_visible(unread_notice)
+  tab.press("u")
+  wait(1s)
+  expect not tab.is_visible(unread_notice)
+}
+
+test "a fig that's showing isn't called new when its save is damaged, and the next move saves it" {
+  tab = open_game(moves: [:pass_season])
+  tab.store(:local, "game", "not json")
+  wait(1s)
+  expect tab.is_visible("Year 1 · Storms") and not tab.is_visible(unread_notice)
+  pass_season(tab)
+  expect saved_moves(tab) == [:pass_season, :pass_season]
 }
