@@ -20,6 +20,17 @@ pub live can_undo = @saved.value.can_undo()
 pub live next = @game.after(:pass_season)
 pub live outlook: Outlook? = if @game.is_over() { none } else { outlook_of(@game) }
 
+// A move gives the slot a game of its own, even if it can't be saved. That stops this task, and its
+// toast goes with it.
+task tell_of_unread_save {
+  run while @saved.is_unreadable and @saved.found is none
+
+  // A screen reader passes over a toast that appears together with the page.
+  await sleep(300ms)
+  notice = "Your saved game couldn't be read, so this is a new one."
+  _ = await toasts.show_with_button(notice, "OK", kind: :warning, duration: 0s)
+}
+
 // Every change is saved here. A tab that has slept misses what others save, and mustn't act on a
 // game that its player hasn't seen.
 fn save(record: Record) {
@@ -42,6 +53,7 @@ pub fn make(move: Move) {
 }
 
 pub fn undo() {
+  if not @can_undo { return }
   var record = copy @saved.value
   record.undo()
   save(record)
