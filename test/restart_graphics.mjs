@@ -14,7 +14,9 @@ const server = createServer(async (request, response) => {
   const path = request.url === "/" ? "/index.html" : request.url;
   const body = await readFile(join(process.env.SITE, path)).catch(() => null);
   response.writeHead(body ? 200 : 404, { "content-type": types[extname(path)] ?? "" }).end(body);
-}).listen(Number(process.env.PORT), "127.0.0.1");
+}).listen(0, "127.0.0.1");
+
+await once(server, "listening");
 
 // Only a canvas that the graphics process draws is lost with it, so that draws them, in software.
 const profile = await mkdtemp(join(tmpdir(), "graphics-"));
@@ -128,7 +130,7 @@ try {
   await send("Emulation.setDeviceMetricsOverride", screen);
   const features = [{ name: "prefers-reduced-motion", value: "reduce" }];
   await send("Emulation.setEmulatedMedia", { features });
-  await send("Page.navigate", { url: process.env.URL });
+  await send("Page.navigate", { url: `http://127.0.0.1:${server.address().port}/` });
 
   const fresh = await open([]);
   await restartGraphics();
