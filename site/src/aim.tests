@@ -1,11 +1,10 @@
 import random
 import ./picture/brush { mix, point }
 import ./picture/strands { width_of }
-import ./rules/game { Move }
 import ./rules/karst { pool_y }
-import ./rules/model { whim }
-import ./rules/outlook { left_alone, outlook_of, root_at }
+import ./rules/outlook { outlook_of }
 import ./rules/players { Player, play_through }
+import ./rules/sample_games { Season, left_alone, starving_game, well_grown_game }
 import ./rules/samples { well }
 
 fn caption_at(game: Game, spot: Size, from: Size? = none) -> Caption {
@@ -21,7 +20,7 @@ test "a caption gives a route's whole cost and how long it takes" {
 
 test "a nudge's wait allows for the sugar that there will be" {
   expect caption_at(left_alone(0), 3).title == "Grow here: 6 sugar, 2 seasons"
-  game = left_alone(7, then: List.filled(3, Move.thicken(root_at(left_alone(7), 13))))
+  game = starving_game()
   expect caption_at(game, 39).title == "Grow here: 5 sugar, 2 seasons"
   expect caption_at(game, 44).title
     == "Grow here: 5 sugar, but its root starves before it gets there"
@@ -46,17 +45,6 @@ test "the pointer can get to every known spot, and to no hidden one" {
   for at, spot in game.land.spots {
     expect (spot_near(game, place_of(spot)) == at) == known.has(at)
   }
-}
-
-pub type Season = Size where it < 24
-
-// The patient player's game, with some whims and a season after them, so that some roots are dead.
-pub fn some_game(seed: Int, season: Season) -> Game {
-  var (game, _) = play_through(:patient, seed, last_season: season)
-  var rng = random.new(seed)
-  for _ in 0..4 { _ = game.play(whim(game, edit rng)) }
-  _ = game.play(:pass_season)
-  game
 }
 
 // A disk of a living root as it's drawn, outline and all, and the spot where its stretch ends.
@@ -87,7 +75,7 @@ test "a point on a living root means a stretch that's drawn there, or a spot tha
   seed: Int,
   season: Season,
 ) {
-  game = some_game(seed, season)
+  game = well_grown_game(seed, season)
   slices = slices_of(game)
   var rng = random.new(seed)
   for slice in rng.sample(slices, 60) {
@@ -106,7 +94,7 @@ test "a point on no root means the nearest known spot or living root, if one is 
   seed: Int,
   season: Season,
 ) {
-  game = some_game(seed, season)
+  game = well_grown_game(seed, season)
   known = known_spots(game.fig.roots, game.land)
   slices = slices_of(game)
   var rng = random.new(seed)
@@ -130,7 +118,7 @@ test "a click within a pixel or two of a known spot means it, even where roots m
   seed: Int,
   season: Season,
 ) {
-  game = some_game(seed, season)
+  game = well_grown_game(seed, season)
   var rng = random.new(seed)
   for spot in known_spots(game.fig.roots, game.land) {
     slip = point(mix(-2.0, 2.0, rng.float()), mix(-2.0, 2.0, rng.float()))

@@ -1,7 +1,7 @@
 import random
-import ./aim { Season, some_game }
 import ./rules/land { Spot }
 import ./rules/players { play_through }
+import ./rules/sample_games { Season, well_grown_game }
 
 // Each arrow goes its own way, to a known spot, and some lead from any known spot to any other.
 fn expect_arrows_link_known_spots(game: Game) {
@@ -36,7 +36,7 @@ test "the arrows get to every known spot, and to no hidden one" {
 }
 
 test "on any land and in any season, the arrows link the known spots" (seed: Int, season: Season) {
-  expect_arrows_link_known_spots(some_game(seed, season))
+  expect_arrows_link_known_spots(well_grown_game(seed, season))
 }
 
 // A small grid gives many spots that are level, or on a diagonal, or equally near.

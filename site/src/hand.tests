@@ -1,7 +1,7 @@
 import test_tabs { BrowserTab, css, open_blank_tab }
 import ./rules/game { Move }
-import ./rules/outlook { root_at }
 import ./rules/players { play_through }
+import ./rules/sample_games { root_at }
 import ./steps {
   budget, click_spot, drag, far_left, far_right, land, left_root, left_tip, open_game, point_at,
   right_root, right_tip, saved_moves, verdict,

@@ -3,8 +3,8 @@ import test_tabs { BrowserTab, css, wait }
 import ./arrows { Arrow, arrow_steps }
 import ./rules/game { Game }
 import ./rules/land { trunk_spot }
-import ./rules/outlook { root_at }
-import ./rules/players { play_through, wither_with_a_tip }
+import ./rules/players { play_through }
+import ./rules/sample_games { root_at, wither_with_a_tip }
 import ./steps { drag, far_left, left_root, left_tip, open_game, point_at, right_tip, saved_moves }
 
 with test_tabs

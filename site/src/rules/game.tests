@@ -1,8 +1,7 @@
 import random
 import ./karst { carve }
-import ./model { whim }
-import ./outlook { left_alone }
-import ./players { play_through, wither_with_a_tip }
+import ./players { play_through, whim }
+import ./sample_games { left_alone, wither_with_a_tip }
 import ./samples { blank_ledger, well }
 import ./tips { Tip }
 

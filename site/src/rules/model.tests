@@ -1,11 +1,11 @@
 // A plain model of a move, with its own figures, which games on real mazes are compared with. It's
 // given the water and the routes, since water.tests and routes.tests have models of those.
-import random { Rng }
+import random
 import ./fig { Ledger }
 import ./game { Game, Move }
 import ./karst { carve }
 import ./land { Crack, Land, Spot }
-import ./players { Player, choose_moves }
+import ./players { Player, choose_moves, whim }
 import ./roots { Girth, Root }
 import ./tips { Tip }
 
@@ -224,30 +224,6 @@ fn expected_after(game: Game, move: Move) -> Model? {
   }
 
   model
-}
-
-// Any move, about roots that may be dead or missing, and spots near the roots or the tips' goals.
-pub fn whim(game: Game, edit rng: Rng) -> Move {
-  roots = game.fig.roots.all
-  root = if rng.chance(0.5) and rng.choice(game.fig.tips) is some(tip) {
-    tip.root
-  } else {
-    rng.below(roots.size + 1)
-  }
-
-  nearby = game.land.spread([roots[rng.below(roots.size)].spot], 3).keys()
-  goals = if rng.chance(0.3) { game.fig.tips.flat_map(tip => tip.course) } else { nearby }
-  goal = rng.choice(goals) else game.land.spots.size
-  match rng.below(16) {
-    0..=1 => :nudge(root, goal)
-    2..=4 => :reach(goal)
-    5 => :call_off(goal)
-    6 => :abandon(root)
-    7 => :rest(root)
-    8 => :rest_unguided
-    9..=10 => :keep_out_of_rock(rng.chance(0.5))
-    else => :thicken(root)
-  }
 }
 
 // A player plays a whole game, with some whims in each season, and a season's worth after its end.

@@ -1,21 +1,9 @@
 import random
 import ./game { Move }
-import ./karst { carve }
 import ./land { Land }
-import ./model { whim }
-import ./players { Player, choose_moves, play_through }
+import ./players { Player, play_through, whim }
 import ./routes { known_spots }
-
-// A game on the first land, after some seasons with no move and then some moves.
-pub fn left_alone(seasons: Size, then: List<Move> = []) -> Game {
-  var game = Game(carve(2))
-  for move in List.filled(seasons, Move.pass_season) + then { expect game.play(move) }
-  game
-}
-
-pub fn root_at(game: Game, spot: Size) -> Size {
-  game.fig.roots.ending_at(spot) else panic("no root ends there")
-}
+import ./sample_games { Season, left_alone, root_at, starving_game, unruly_game }
 
 // Both count from 1, as the page does.
 fn season_at(year: Size, part: Size) -> Size { 4 * (year - 1) + part - 1 }
@@ -57,21 +45,6 @@ test "thickening a root in the pool saves the fig, and abandoning the long root 
 test "the last season can kill the fig, and four leaves are enough to outlive it" {
   expect outlook_of(play_through(:shallow, 2, last_season: 23).0).verdict == :dies(23)
   expect outlook_of(play_through(:patient, 18, last_season: 23).0).verdict is :lives(_, 4)
-}
-
-type Season = Size where it < 24
-
-// A player's game with whims thrown in, which leave it short of sugar and with nudges under way.
-// It stops in the middle of the given season, or of the fig's last.
-fn unruly_game(player: Player, seed: Int, season: Size) -> Game {
-  var game = Game(carve(seed)), rng = random.new(seed)
-  loop {
-    for move in choose_moves(player, game) { _ = game.play(move) }
-    for _ in 0..rng.below(5) { _ = game.play(whim(game, edit rng)) }
-    next = game.after(:pass_season) else panic("the game isn't over")
-    if game.season() == season or next.is_over() { return game }
-    game = next
-  }
 }
 
 test "played as the outlook assumes, every figure comes true" (
@@ -151,7 +124,7 @@ test "that's also so for each kind of wait" {
 
 test "a goal that another root fills has a wait, though the root that was sent starves" {
   // The nudge to spot 12 goes by way of spot 11.
-  var game = left_alone(7, then: List.filled(3, Move.thicken(root_at(left_alone(7), 13))))
+  var game = starving_game()
   expect game.play(:reach(12)) and game.play(:nudge(root_at(game, 32), 11))
   expect plain_wait(game, 11) == (:seasons(2), :root_starves) and wait_for(game, 11) == :seasons(2)
 }

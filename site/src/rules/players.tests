@@ -1,5 +1,5 @@
-// Simple players, which check that the game asks for what it's about: neither the rain roots nor
-// the long root is enough alone. They see no more of the rock than a person does.
+// Simple players, which see no more of the rock than a person does, and moves made on a whim.
+import random { Rng }
 import ./game { Game, Move }
 import ./karst { carve }
 import ./routes { known_spots }
@@ -15,15 +15,6 @@ pub fn play_through(player: Player, seed: Int, last_season: Int = 24) -> (Game, 
     }
   }
 
-  (game, moves)
-}
-
-// An idle game with one late nudge, so that the fig withers with an unguided tip still on it.
-pub fn wither_with_a_tip() -> (Game, List<Move>) {
-  moves = List.filled(22, Move.pass_season) + [:reach(11), :pass_season]
-  var game = Game(carve(2))
-  for move in moves { expect game.play(move) }
-  expect not game.fig.is_alive() and game.has_subject(:rest_unguided)
   (game, moves)
 }
 
@@ -76,16 +67,26 @@ fn most_promising_rock(game: Game) -> Size? {
   })
 }
 
-// How many of the first twelve lands the player's fig survives on.
-fn survivals(player: Player) -> Int {
-  List.filled_by(12, at => at + 1).count(seed => play_through(player, seed).0.fig.is_alive())
-}
+// Any move, about roots that may be dead or missing, and spots near the roots or the tips' goals.
+pub fn whim(game: Game, edit rng: Rng) -> Move {
+  roots = game.fig.roots.all
+  root = if rng.chance(0.5) and rng.choice(game.fig.tips) is some(tip) {
+    tip.root
+  } else {
+    rng.below(roots.size + 1)
+  }
 
-test "rain roots alone don't outlast the droughts" {
-  expect survivals(each(Player.idle, :shallow)) == 0
-}
-
-test "the long root usually pays, and more often with rain roots to feed it" {
-  expect 0 < survivals(:hasty) < survivals(:patient)
-  expect survivals(:patient) >= 9
+  nearby = game.land.spread([roots[rng.below(roots.size)].spot], 3).keys()
+  goals = if rng.chance(0.3) { game.fig.tips.flat_map(tip => tip.course) } else { nearby }
+  goal = rng.choice(goals) else game.land.spots.size
+  match rng.below(16) {
+    0..=1 => :nudge(root, goal)
+    2..=4 => :reach(goal)
+    5 => :call_off(goal)
+    6 => :abandon(root)
+    7 => :rest(root)
+    8 => :rest_unguided
+    9..=10 => :keep_out_of_rock(rng.chance(0.5))
+    else => :thicken(root)
+  }
 }

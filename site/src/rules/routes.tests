@@ -1,5 +1,6 @@
 import ./land { Spot }
 import ./players { play_through }
+import ./sample_games { Season }
 import ./samples { well, well_roots }
 
 test "a route lists the spots to grow through, and what they'll cost" {
@@ -63,8 +64,6 @@ fn least_costs(starts: [Size], roots: Roots, land: Land) -> Map<Size, Int> {
   costs.retain((spot, _) => not roots.fills(spot))
   costs
 }
-
-type Season = Size where it < 24
 
 test "a root senses two cracks ahead, and the soil and the cave are in plain sight" (
   seed: Int,

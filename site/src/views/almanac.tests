@@ -1,6 +1,6 @@
 import test_tabs { BrowserTab, css, role, wait }
 import ../rules/game { Move }
-import ../rules/outlook { left_alone, root_at }
+import ../rules/sample_games { starving_moves }
 import ../steps { open_game, pass_season }
 
 with test_tabs
@@ -49,8 +49,7 @@ test "a past season has what happened, which is what the outlook said" {
 }
 
 test "a season counts the stretches that starve in it" {
-  thicken = Move.thicken(root_at(left_alone(7), 13))
-  tab = open_game(moves: List.filled(7, Move.pass_season) + List.filled(3, thicken))
+  tab = open_game(moves: starving_moves())
   expect figures(tab, 7)
     == "Year 2: Drought. Outlook: 2 water, 32 needed, ending with 13 leaves and 0 sugar. 6 stretches will starve."
   pass_season(tab)

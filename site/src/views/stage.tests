@@ -1,8 +1,8 @@
 import test_tabs { BrowserTab, TestColor, wait }
 import ../picture/strands { strands_of }
 import ../rules/game { Move }
-import ../rules/outlook { left_alone, root_at }
 import ../rules/players { play_through }
+import ../rules/sample_games { starving_game, starving_moves }
 import ../steps {
   click_spot, color_at, far_left, far_right, land, left_tip, open_game, pass_season, point_at,
   right_tip,
@@ -87,7 +87,7 @@ test "the crown shows how many leaves there are" {
 // The spots that end the stretches with a cross on them. It looks at the ends of both strokes.
 fn crossed_out(tab: BrowserTab) -> List<Size> {
   wait(1500ms)
-  game = left_alone(7)
+  game = starving_game()
   strands = strands_of(game)
   crossed = game.fig.roots.living().filter(at => {
     middle = strands[at].at(0.5)
@@ -101,8 +101,7 @@ fn crossed_out(tab: BrowserTab) -> List<Size> {
 }
 
 test "just the stretches that will starve are crossed out, until Undo saves them" {
-  thicken = Move.thicken(root_at(left_alone(7), 13))
-  tab = open_game(moves: List.filled(7, Move.pass_season) + List.filled(3, thicken))
+  tab = open_game(moves: starving_moves())
   expect crossed_out(tab) == [1, 2, 13, 15, 26, 32]
   tab.click("Undo")
   expect crossed_out(tab).is_empty()

@@ -1,7 +1,7 @@
 import test_tabs { BrowserTab, css, wait }
 import ../rules/game { Move }
-import ../rules/outlook { left_alone, outlook_of, root_at }
 import ../rules/players { play_through }
+import ../rules/sample_games { left_alone, root_at, starving_game }
 import ../rules/samples { well }
 import ../steps {
   budget, click_spot, color_at, far_left, gauges, land, left_root, left_tip, open_game, pass_season,
@@ -161,8 +161,7 @@ test "Rest promises an earlier death only when stopping the tip would bring one"
 }
 
 test "Thicken gives the upkeep that it adds, even where starving will keep it from being paid" {
-  thicken = Move.thicken(root_at(left_alone(7), 13))
-  game = left_alone(7, then: [thicken, thicken])
+  game = starving_game(thickenings: 2)
 
   // Eight ropes become pillars, which each need two sixths more.
   expect thickening_effect(game, root_at(game, 13))
