@@ -1,6 +1,6 @@
-import test_tabs { css, open_tab, wait }
+import test_tabs { css, wait }
 import ./rules/game { Move }
-import ./steps { budget, color_at, gauges, open_game, pass_season }
+import ./steps { budget, color_at, figure, gauges, open_game, open_second_tab, pass_season, sugar }
 
 with test_tabs
 
@@ -20,7 +20,7 @@ test "the first season's forecast adds up, and comes true" {
   expect budget(tab) == ["+12", "−1", "−6", "19"]
   pass_season(tab)
   expect tab.is_visible("Year 1 · Storms")
-  expect gauges(tab)[2] == "13" and gauges(tab)[4] == "19"
+  expect figure(tab, "Leaves") == "13" and sugar(tab) == "19"
 }
 
 test "a double click passes one season" {
@@ -39,20 +39,19 @@ test "the game is still there after a reload, but a season can't be undone" {
 
 test "two tabs that act together change the same game" {
   first = open_game(moves: [:thicken(1), :thicken(2)])
-  second = open_tab("/")
-  second.set_frame_rate(4)
+  second = open_second_tab()
   first.click("Undo")
   second.click("Undo")
   wait(500ms)
-  expect gauges(first)[4] == "14" and gauges(second)[4] == "14"
+  expect sugar(first) == "14" and sugar(second) == "14"
 }
 
 test "a save that's damaged or impossible starts a fresh tree" {
   tab = open_game(moves: [:abandon(0), :nudge(900, 2), :reach(9000), :thicken(77)])
-  expect gauges(tab)[4] == "14"
+  expect sugar(tab) == "14"
   tab.store(:local, "game", "\{not json")
   tab.reload()
-  expect gauges(tab)[4] == "14"
+  expect sugar(tab) == "14"
   pass_season(tab)
   expect tab.is_visible("Year 1 · Storms")
 }
@@ -77,7 +76,7 @@ test "random clicks and keys never break the page" {
 test "in a drought the heat adds to the thirst, and the calendar marks the season" {
   // With its first three roots alone, the fig has had 12, 13, 17, 14, 9, 13, 17 and 11 leaves.
   tab = open_game(moves: [:rest_unguided] + List.filled(7, Move.pass_season))
-  expect gauges(tab)[..4] == ["0", "20 needed", "11", "7 will fall"]
+  expect gauges(tab) == ["0", "20 needed", "11", "7 will fall", "69", "in store"]
   expect tab.attribute(css(".almanac .now"), "data-tip")
     == "Year 2: Drought. Outlook: 0 water, 20 needed, ending with 4 leaves and 68 sugar."
   expect tab.count(css(".almanac .past")) == 7

@@ -1,10 +1,10 @@
-import test_tabs { BrowserTab, css, open_blank_tab }
+import test_tabs { css }
 import ./rules/game { Move }
 import ./rules/players { play_through }
 import ./rules/sample_games { root_at }
 import ./steps {
-  budget, click_spot, drag, far_left, far_right, land, left_root, left_tip, open_game, point_at,
-  right_root, right_tip, saved_moves, verdict,
+  caption_in, click_at, click_spot, drag, effect_of, far_left, far_right, growth, land, left_root,
+  left_tip, open_game, open_phone, point_at, right_root, right_tip, saved_moves, trunk_x, verdict,
 }
 
 with test_tabs
@@ -15,11 +15,11 @@ test "a click sends the nearest tip there, and a second click calls it off" {
   expect saved_moves(tab) == [:reach(far_left)]
 
   // The guided tip grows two stretches, and the other two tips one each.
-  expect budget(tab)[2] == "−8"
+  expect growth(tab) == "−8"
   click_spot(tab, far_left)
-  expect budget(tab)[2] == "−4"
+  expect growth(tab) == "−4"
   tab.click("Undo")
-  expect budget(tab)[2] == "−8"
+  expect growth(tab) == "−8"
 }
 
 test "a nudge can be called off after another root has beaten it to its goal" {
@@ -65,11 +65,7 @@ test "the pool can't be aimed for until a way to it is known" {
 }
 
 test "on a phone, the page fits and a finger nudges a root" {
-  tab = open_blank_tab()
-  tab.add_touch_screen()
-  tab.resize(385, 900)
-  tab.set_frame_rate(4)
-  tab.visit("/")
+  tab = open_phone(385, 900)
   expect not tab.overflows_horizontally(css("html"))
     and not tab.overflows_horizontally(css(".panel"))
 
@@ -84,7 +80,7 @@ test "on a phone, the page fits and a finger nudges a root" {
 test "lifting one finger doesn't act for another that's still down" {
   tab = open_game()
   for (finger, spot) in [(1, far_left), (2, far_right)] {
-    tab.finger_down(css("canvas"), land.spots[spot].x + 400.0, land.spots[spot].y, finger: finger)
+    tab.finger_down(css("canvas"), trunk_x + land.spots[spot].x, land.spots[spot].y, finger: finger)
   }
 
   tab.finger_up(finger: 1)
@@ -99,8 +95,6 @@ test "a click on bare rock lets go of the chosen root, but a right click doesn't
   tab.click(css("canvas"))
   expect not tab.is_visible("Thicken")
 }
-
-fn caption_in(tab: BrowserTab) -> Text { tab.texts(css("#caption")).join("") }
 
 test "making a nudge and calling it off each give the verdict that their captions promised" {
   tab = open_game(moves: List.filled(3, Move.pass_season))
@@ -139,12 +133,6 @@ test "a nudge can be made though the fig will die before it gets there" {
   expect saved_moves(tab).last() == :reach(49)
 }
 
-fn click_at(tab: BrowserTab, x: F64, y: F64) {
-  tab.point_at(css("canvas"), x, y)
-  tab.pointer_down()
-  tab.pointer_up()
-}
-
 test "a click or a tap partway down a root in the cave chooses it, and makes no nudge" {
   (game, moves) = play_through(:patient, 2, last_season: 18)
   tab = open_game(moves: moves)
@@ -155,7 +143,7 @@ test "a click or a tap partway down a root in the cave chooses it, and makes no 
     click_at(tab, 369.0, 775.0)
   }
 
-  expect saved_moves(tab) == moves and budget(tab)[2] == "−5"
+  expect saved_moves(tab) == moves and growth(tab) == "−5"
   tab.click("Abandon")
   expect saved_moves(tab) == moves + [:abandon(root_at(game, 148))]
 }
@@ -172,14 +160,14 @@ test "that root can be pointed at and dragged from there, and the spot beside it
   expect saved_moves(tab) == moves + [:call_off(149), :nudge(root_at(game, 148), 149)]
   for _ in 0..2 { tab.click("Undo") }
   click_at(tab, 391.0, 785.0)
-  expect saved_moves(tab) == moves + [:reach(151)] and budget(tab)[2] == "−13"
+  expect saved_moves(tab) == moves + [:reach(151)] and growth(tab) == "−13"
 }
 
 test "a click on a root that hangs into the pool chooses it, and not its neighbor" {
   (game, moves) = play_through(:patient, 2, last_season: 20)
   tab = open_game(moves: moves)
   click_at(tab, 390.0, 819.0)
-  expect tab.texts(css(".deed span"))[1].starts_with("1 stretch:")
+  expect effect_of(tab, "Abandon").starts_with("1 stretch:")
   tab.press("a")
   expect saved_moves(tab) == moves + [:abandon(root_at(game, 152))]
 }

@@ -5,7 +5,9 @@ import ./rules/game { Game }
 import ./rules/land { trunk_spot }
 import ./rules/players { play_through }
 import ./rules/sample_games { root_at, wither_with_a_tip }
-import ./steps { drag, far_left, left_root, left_tip, open_game, point_at, right_tip, saved_moves }
+import ./steps {
+  begin_drag, caption_in, drag, far_left, left_root, left_tip, open_game, right_tip, saved_moves,
+}
 
 with test_tabs
 
@@ -13,7 +15,7 @@ test "a season can be played from the keyboard" {
   tab = open_game()
   tab.focus(css("canvas"))
   for key in ["left", "enter", "t", "left"] { tab.press(key) }
-  expect tab.texts(css("#caption")) == ["Grow here: 2 sugar, 1 season. In soil, 80% damp."]
+  expect caption_in(tab) == "Grow here: 2 sugar, 1 season. In soil, 80% damp."
   for key in ["enter", "a", "r", "u", "n"] { tab.press(key) }
   expect saved_moves(tab) == [:thicken(left_root), :nudge(left_root, left_tip - 1), :pass_season]
 }
@@ -129,9 +131,7 @@ test "the keys can get to everything that has a tooltip, during a game and after
 
 test "Escape drops a drag" {
   tab = open_game()
-  point_at(tab, left_tip)
-  tab.pointer_down()
-  point_at(tab, far_left)
+  begin_drag(tab, left_tip, far_left)
   tab.press("escape")
   tab.pointer_up()
   expect saved_moves(tab).is_empty()

@@ -1,14 +1,16 @@
 import json
 import test_tabs { BrowserTab, css, wait }
 import ./rules/players { play_through }
-import ./steps { click_spot, far_left, gauges, left_tip, open_game, pass_season, saved_moves }
+import ./steps {
+  click_spot, far_left, left_tip, open_game, pass_season, save_unheard, saved_moves, sugar,
+}
 
 with test_tabs
 
 test "a tab that slept on an old ending can't plant over the fig that's been raised since" {
   tab = open_game(moves: play_through(:idle, 2).1)
   elsewhere = Record { seed: 7, moves: [:pass_season, :pass_season] }
-  tab.store(:local, "game", json.encode(elsewhere), is_heard: false)
+  save_unheard(tab, elsewhere)
   tab.click("Plant on new ground")
   expect saved_moves(tab) == elsewhere.moves
   expect tab.is_visible("The game has moved on in another tab. Here it is as it stands.")
@@ -49,14 +51,14 @@ test "a tab only changes the game that it shows, and catches up if it's behind" 
   tab = open_game(
     moves: if change == :try_again { play_through(:idle, 2).1 } else { [:thicken(2)] }
   )
-  elsewhere = json.encode(Record { seed: 2, moves: [:thicken(2), :pass_season, :thicken(3)] })
-  tab.store(:local, "game", elsewhere, is_heard: false)
+  elsewhere = Record { seed: 2, moves: [:thicken(2), :pass_season, :thicken(3)] }
+  save_unheard(tab, elsewhere)
   change.make(tab)
-  expect tab.stored(:local, "game") == elsewhere and tab.is_visible("Year 1 · Storms")
+  expect tab.stored(:local, "game") == json.encode(elsewhere) and tab.is_visible("Year 1 · Storms")
 
   if change == :try_again { return }
   change.make(tab)
-  expect tab.stored(:local, "game") != elsewhere
+  expect tab.stored(:local, "game") != json.encode(elsewhere)
 }
 
 const unread_notice = "Your saved game couldn't be read, so this is a new one."
@@ -73,14 +75,14 @@ test "a save that can't be read gives a notice until the first move, and its tex
   set_time_limit(120s)
   text = each("not json", `{"seed":2,"moves":["pass_se`)
   tab = open_with_save(text)
-  expect gauges(tab)[4] == "14" and tab.is_visible(unread_notice)
+  expect sugar(tab) == "14" and tab.is_visible(unread_notice)
   wait(1m)
   expect tab.is_visible(unread_notice)
   pass_season(tab)
   expect not tab.is_visible(unread_notice) and tab.stored(:local, "game.unread") == text
   tab.reload()
   wait(500ms)
-  expect gauges(tab)[4] == "19" and not tab.is_visible(unread_notice)
+  expect sugar(tab) == "19" and not tab.is_visible(unread_notice)
 }
 
 test "there's a notice just when something is saved that isn't a game" {

@@ -1,12 +1,11 @@
 // "Keep out of rock", played on the page.
-import json
-import test_tabs { BrowserTab, css, open_blank_tab, open_tab, wait }
-import ./rules/game { Game, Move }
+import test_tabs { BrowserTab, css, wait }
 import ./rules/players { play_through }
 import ./rules/record { Record }
 import ./steps {
-  budget, click_spot, color_at, gauges, land, left_tip, open_game, pass_season, point_at,
-  saved_moves, verdict,
+  caption_in, click_spot, growth, land, left_tip, next_sugar, open_game, open_phone,
+  open_second_tab, pass_season, point_at, save_unheard, saved_game, saved_moves, season_figures,
+  shows_arrow, sugar, verdict,
 }
 
 with test_tabs
@@ -23,20 +22,9 @@ fn is_on(tab: BrowserTab) -> Bool {
 
 fn promise(tab: BrowserTab) -> Text? { tab.texts(css(".rock-switch small")).first() }
 
-fn sugar(tab: BrowserTab) -> Text { gauges(tab)[4] }
-
-fn saved_game(tab: BrowserTab) -> Game { Record { seed: 2, moves: saved_moves(tab) }.replay(land) }
-
 fn unguided_spots(tab: BrowserTab) -> List<Size> {
   fig = saved_game(tab).fig
   fig.tips.filter(tip => not tip.is_guided()).map(tip => fig.roots.all[tip.root].spot)
-}
-
-fn shows_arrow(tab: BrowserTab, from: Size, to: Size) -> Bool {
-  wait(1500ms)
-  (start, end) = (land.spots[from], land.spots[to])
-  color = color_at(tab, 0.42 * start.x + 0.58 * end.x, 0.42 * start.y + 0.58 * end.y)
-  color.g > color.r + 20 and color.g > color.b + 30
 }
 
 // A new game, a season after a click on the limestone at spot 44.
@@ -63,12 +51,15 @@ test "it's off in a new game, and stays on through a reload and a season" {
 test "the sum and the arrows follow it and its undoing, and a held tip grows on once it's off" {
   tab = open_at_the_rock()
   expect unguided_spots(tab) == [44, 5, 8] and sugar(tab) == "14"
-  expect budget(tab)[2..] == ["−9", "16"] and shows_arrow(tab, 44, 57)
+  expect growth(tab) == "−9" and next_sugar(tab) == "16" and shows_arrow(tab, 44, 57)
   tab.click(rock_switch)
-  expect budget(tab)[2..] == ["−4", "21"] and sugar(tab) == "14"
+  expect growth(tab) == "−4" and next_sugar(tab) == "21" and sugar(tab) == "14"
   expect not shows_arrow(tab, 44, 57) and shows_arrow(tab, 5, 4)
   tab.click("Undo")
-  expect not is_on(tab) and budget(tab)[2..] == ["−9", "16"] and shows_arrow(tab, 44, 57)
+  expect not is_on(tab)
+    and growth(tab) == "−9"
+    and next_sugar(tab) == "16"
+    and shows_arrow(tab, 44, 57)
 
   tab.click(rock_switch)
   for _ in 0..2 { pass_season(tab) }
@@ -84,16 +75,19 @@ test "a tip waits while rock is its dampest crack, and takes the soil once that'
   pass_season(tab)
 
   // The rock at 43 is 36% damp, and the soil at 29 and 31 is 30%.
-  expect sugar(tab) == "34" and budget(tab)[2..] == ["−9", "31"] and shows_arrow(tab, 30, 43)
+  expect sugar(tab) == "34"
+    and growth(tab) == "−9"
+    and next_sugar(tab) == "31"
+    and shows_arrow(tab, 30, 43)
   expect promise(tab) == "Then the fig dies in the fourth season of year 4"
   tab.click(rock_switch)
-  expect budget(tab)[2..] == ["−4", "36"]
+  expect growth(tab) == "−4" and next_sugar(tab) == "36"
   for beside in [43, 29, 31] { expect not shows_arrow(tab, 30, beside) }
 
   // The rains bring the soil to 48%.
   pass_season(tab)
   expect unguided_spots(tab) == [30, 15, 22] and sugar(tab) == "36"
-  expect is_on(tab) and budget(tab)[2..] == ["−6", "43"] and shows_arrow(tab, 30, 29)
+  expect is_on(tab) and growth(tab) == "−6" and next_sugar(tab) == "43" and shows_arrow(tab, 30, 29)
   pass_season(tab)
   expect unguided_spots(tab) == [29, 2, 21]
 }
@@ -102,12 +96,12 @@ test "a nudge still goes through rock, and its tip is held where it ends" {
   tab = open_at_the_rock()
   tab.click(rock_switch)
   point_at(tab, 58)
-  expect tab.texts(css("#caption"))[0].starts_with("Grow here: 10 sugar, 1 season.")
+  expect caption_in(tab).starts_with("Grow here: 10 sugar, 1 season.")
   click_spot(tab, 58)
   pass_season(tab)
   game = saved_game(tab)
   expect game.fig.roots.fills(57) and game.fig.roots.fills(58) and sugar(tab) == "11"
-  expect budget(tab)[2] == "−4"
+  expect growth(tab) == "−4"
   pass_season(tab)
   grown = saved_game(tab).fig.roots.all[game.fig.roots.all.size..]
   expect grown.map(root => land.spots[root.spot].ground) == [:soil, :soil]
@@ -118,8 +112,8 @@ test "turning it on leaves the seasons that have passed as they were" {
   pass_season(tab)
   tab.click(rock_switch)
   tab.reload()
-  expect is_on(tab) and budget(tab)[2..] == ["−4", "26"]
-  expect tab.attribute(css("#season-1"), "data-tip") is some(tip) and tip.ends_with(" 16 sugar.")
+  expect is_on(tab) and growth(tab) == "−4" and next_sugar(tab) == "26"
+  expect season_figures(tab, 1) is some(tip) and tip.ends_with(" 16 sugar.")
   click_spot(tab, 57)
   expect tab.is_visible("A thread in limestone")
 }
@@ -136,7 +130,7 @@ test "it promises the verdict that follows, each way, when it keeps a tip from a
   expect tab.attribute(rock_switch, "aria-description") == "Off: any tip may enter it. Then {early}"
   tab.click(rock_switch)
   expect verdict(tab) == "Outlook: {early}." and promise(tab) == "Then {late}"
-  expect budget(tab)[2..] == ["−0", "46"]
+  expect growth(tab) == "−0" and next_sugar(tab) == "46"
 }
 
 test "the cave stays open to an unguided tip" {
@@ -160,14 +154,13 @@ test "it's offered with no unguided tip, and with a root chosen" {
 
 test "tabs share it, and one that's behind shows the game's switch and not its own click" {
   tab = open_game()
-  other = open_tab("/")
-  other.set_frame_rate(4)
+  other = open_second_tab()
   other.click(rock_switch)
   wait(500ms)
   expect is_on(tab)
 
   elsewhere = Record { seed: 2, moves: [:keep_out_of_rock(true), :pass_season] }
-  tab.store(:local, "game", json.encode(elsewhere), is_heard: false)
+  save_unheard(tab, elsewhere)
   tab.click(rock_switch)
   expect is_on(tab) and saved_moves(tab) == elsewhere.moves
 }
@@ -196,11 +189,7 @@ test "K flips it each way, as the help says" {
 }
 
 test "a finger flips it, anywhere along its row" {
-  tab = open_blank_tab()
-  tab.add_touch_screen()
-  tab.resize(360, 640)
-  tab.set_frame_rate(4)
-  tab.visit("/")
+  tab = open_phone(360, 640)
   tab.tap(rock_switch)
   expect is_on(tab)
   tab.tap(css(".rock-switch span"))

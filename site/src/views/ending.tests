@@ -1,7 +1,7 @@
 import test_tabs { css, role, wait }
 import ../rules/game { Move }
 import ../rules/players { play_through }
-import ../steps { gauges, open_game, pass_season, saved_moves }
+import ../steps { figure, gauges, open_game, pass_season, saved_moves }
 
 with test_tabs
 
@@ -10,12 +10,12 @@ test "a patient player's last season ends with a curtain, which can be saved as 
   tab = open_game(moves: moves[..moves.size - 1])
   pass_season(tab)
   expect tab.is_visible("A curtain of roots") and not tab.is_visible("Let the season pass")
-  expect gauges(tab)[..4] == ["13", "in the pool", "40", "still green"]
 
   // All the sugar that was made has been spent or is still in store, apart from the seedling's 14.
   thickening = game.fig.roots.all[1..].sum(root => [0, 1, 3, 7][Int(root.girth)])
   spent = game.history.sum(ledger => ledger.upkeep + ledger.growth) + thickening
-  expect gauges(tab)[4] == "{spent + game.fig.sugar - 14}"
+  made = spent + game.fig.sugar - 14
+  expect gauges(tab) == ["13", "in the pool", "40", "still green", "{made}", "made in all"]
 
   // The first season brought 13 water, and the first drought 1.
   expect tab.count(css(".chart li")) == 24
@@ -39,7 +39,7 @@ test "a fig that's left alone withers, and the same ground can be tried again" {
 test "a fig that dies in a year's last season died in that year, and new ground is new" {
   tab = open_game(moves: [:rest_unguided, :abandon(3)] + List.filled(8, Move.pass_season))
   expect tab.count(css(".chart li")) == 8 and tab.screen().contains("It died in year 2")
-  expect gauges(tab)[2] == "0"
+  expect figure(tab, "Leaves") == "0"
   tab.click("Plant on new ground")
   expect tab.stored(:local, "game")?.contains(`"seed":2,`) == false
 }

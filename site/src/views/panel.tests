@@ -1,10 +1,8 @@
-import json
-import test_tabs { BrowserTab, css, open_tab, wait }
-import ../picture/camera { Camera }
+import test_tabs { BrowserTab, css, wait }
 import ../rules/game { Move }
 import ../rules/players { play_through }
 import ../rules/record { Record }
-import ../steps { land, open_game, pass_season, verdict }
+import ../steps { open_game, open_second_tab, pass_season, save_unheard, tap_spot, verdict }
 
 with test_tabs
 
@@ -24,8 +22,7 @@ test "the verdict follows a move, a reload, Undo and another tab" {
   tab.click("Undo")
   expect verdict(tab) == first
 
-  other = open_tab("/")
-  other.set_frame_rate(4)
+  other = open_second_tab()
   other.click("Rest tips")
   wait(500ms)
   expect verdict(tab) == rested
@@ -34,7 +31,7 @@ test "the verdict follows a move, a reload, Undo and another tab" {
 test "a tab that has slept shows the new verdict once it catches up" {
   tab = open_game()
   elsewhere = Record { seed: 2, moves: List.filled(10, Move.pass_season) }
-  tab.store(:local, "game", json.encode(elsewhere), is_heard: false)
+  save_unheard(tab, elsewhere)
   tab.click("Rest tips")
   expect tab.is_visible("Year 3 · Cool mists")
     and verdict(tab) == "Outlook: the fig dies in the third season of year 6."
@@ -47,15 +44,6 @@ test "the verdict is there until the game ends" {
     == "Outlook: the fig lives, with 13 roots in the pool and 40 leaves at the fewest."
   pass_season(tab)
   expect tab.count(css(".verdict")) == 0
-}
-
-fn tap_spot(tab: BrowserTab, spot: Size) {
-  canvas = tab.bounding_box(css("canvas"))
-  camera = Camera(canvas.width, canvas.height)
-  (x, y) = (land.spots[spot].x * camera.scale, land.spots[spot].y * camera.scale)
-  tab.finger_down(css("canvas"), camera.origin.x + x, camera.origin.y + y)
-  tab.finger_up()
-  wait(500ms)
 }
 
 // Whether all of an element is between the panel's top and the given edge.

@@ -4,8 +4,8 @@ import ../rules/game { Move }
 import ../rules/players { play_through }
 import ../rules/sample_games { starving_game, starving_moves }
 import ../steps {
-  click_spot, color_at, far_left, far_right, land, left_tip, open_game, pass_season, point_at,
-  right_tip,
+  color_at, far_left, far_right, is_green, land, left_tip, open_game, pass_season, point_at,
+  right_tip, shows_arrow,
 }
 
 with test_tabs
@@ -15,8 +15,6 @@ fn color_of(tab: BrowserTab, spot: Size) -> TestColor {
 }
 
 fn is_blue(color: TestColor) -> Bool { color.b > color.r + 60 }
-
-fn is_green(color: TestColor) -> Bool { color.g > color.r + 20 and color.g > color.b + 30 }
 
 fn is_gold(color: TestColor) -> Bool { color.r > 240 and color.b < 120 }
 
@@ -32,9 +30,8 @@ test "a spot is blue in the rain, and not in a drought" {
 
 test "an unguided tip is green, and goes where its arrow points, which is the wet topsoil" {
   tab = open_game()
-  (from, to) = (land.spots[right_tip], land.spots[right_tip + 1])
   expect is_green(color_of(tab, right_tip))
-  expect is_green(color_at(tab, 0.42 * from.x + 0.58 * to.x, 0.42 * from.y + 0.58 * to.y))
+  expect shows_arrow(tab, right_tip, right_tip + 1)
   pass_season(tab)
   wait(1s)
   expect is_green(color_of(tab, right_tip + 1)) and not is_green(color_of(tab, right_tip))

@@ -4,8 +4,8 @@ import ../rules/players { play_through }
 import ../rules/sample_games { left_alone, root_at, starving_game }
 import ../rules/samples { well }
 import ../steps {
-  budget, click_spot, color_at, far_left, gauges, land, left_root, left_tip, open_game, pass_season,
-  verdict,
+  click_spot, color_at, effect_of, far_left, figure, gauges, growth, land, left_root, left_tip,
+  open_game, pass_season, season_figures, sugar, verdict,
 }
 
 test "a long root's buttons count every stretch that they'd change" {
@@ -24,14 +24,15 @@ test "thickening costs what it says, and brings the water that it says" with tes
   click_spot(tab, left_tip)
   expect tab.is_visible("A thread in soil")
   expect tab.is_visible("It carries 3.6 water, and feels 89% of the leaves' pull.")
-  expect tab.texts(css(".deed span"))[..2]
-    == ["1 sugar makes a cord: +0.3 water", "1 stretch: −3.6 water"]
+  expect tab.texts(css(".deed b")) == ["Thicken", "Abandon", "Rest"]
+  expect effect_of(tab, "Thicken") == "1 sugar makes a cord: +0.3 water"
+  expect effect_of(tab, "Abandon") == "1 stretch: −3.6 water"
   tab.click("Thicken")
-  expect tab.is_visible("A cord in soil") and gauges(tab)[0] == "14" and gauges(tab)[4] == "13"
+  expect tab.is_visible("A cord in soil") and figure(tab, "Water") == "14" and sugar(tab) == "13"
   tab.click("Thicken")
   tab.click("Thicken")
   expect tab.is_disabled("Thicken") and tab.is_visible("It's as thick as it gets")
-  expect gauges(tab)[4] == "7"
+  expect sugar(tab) == "7"
 }
 
 test "a tree with no sugar can't thicken" with test_tabs {
@@ -39,7 +40,7 @@ test "a tree with no sugar can't thicken" with test_tabs {
     :thicken(2), :thicken(2), :thicken(2), :thicken(3), :thicken(3), :thicken(3),
   ])
   click_spot(tab, left_tip)
-  expect gauges(tab)[4] == "0" and tab.is_disabled("Thicken") and tab.is_visible("Needs 1 sugar")
+  expect sugar(tab) == "0" and tab.is_disabled("Thicken") and tab.is_visible("Needs 1 sugar")
   expect promise(tab, "Thicken") is none
 }
 
@@ -61,29 +62,30 @@ test "an abandoned root gives no water and leaves the picture, until it's undone
   expect shows_left_pillar(tab)
   click_spot(tab, left_tip)
   tab.click("Abandon")
-  expect gauges(tab)[..4] == ["10", "12 needed", "12", "1 will fall"] and budget(tab)[0] == "+10"
+  expect gauges(tab) == ["10", "12 needed", "12", "1 will fall", "7", "in store"]
+  expect figure(tab, "Made by the leaves") == "+10"
   expect not tab.is_visible("Abandon") and not shows_left_pillar(tab)
   tab.click("Undo")
-  expect gauges(tab)[0] == "14" and shows_left_pillar(tab)
+  expect figure(tab, "Water") == "14" and shows_left_pillar(tab)
 }
 
 test "resting tips cost nothing, this season or the next" with test_tabs {
   tab = open_game()
   click_spot(tab, left_tip)
   tab.click("Rest")
-  expect budget(tab)[2] == "−4"
+  expect growth(tab) == "−4"
   click_spot(tab, left_tip)
   expect tab.is_visible("Stop 2 unguided tips to save sugar")
   tab.click("Rest tips")
   pass_season(tab)
-  expect gauges(tab)[4] == "25" and budget(tab)[2] == "−0"
+  expect sugar(tab) == "25" and growth(tab) == "−0"
 }
 
 test "resting the tips spares the one that's been nudged" with test_tabs {
   tab = open_game(moves: [:reach(far_left)])
-  expect tab.is_visible("Stop 2 unguided tips to save sugar") and budget(tab)[2] == "−8"
+  expect tab.is_visible("Stop 2 unguided tips to save sugar") and growth(tab) == "−8"
   tab.click("Rest tips")
-  expect not tab.is_visible("Rest tips") and budget(tab)[2] == "−4"
+  expect not tab.is_visible("Rest tips") and growth(tab) == "−4"
 }
 
 test "a root carries its children's water as well as its own" with test_tabs {
@@ -107,15 +109,15 @@ test "Rest tips promises an earlier death" with test_tabs {
 test "Thicken promises to save the fig and does, and then Abandon promises its death"
     with test_tabs {
   tab = open_game(moves: play_through(:patient, 2, last_season: 11).1)
-  expect gauges(tab)[4] == "51"
+  expect sugar(tab) == "51"
     and verdict(tab) == "Outlook: the fig dies in the third season of year 6."
   click_spot(tab, 143)
-  expect tab.texts(css(".deed span"))[0] == "12 sugar makes a cord: +4.3 water, +2 upkeep"
+  expect effect_of(tab, "Thicken") == "12 sugar makes a cord: +4.3 water, +2 upkeep"
   saved = "the fig lives, with 3 roots in the pool and 5 leaves at the fewest"
   expect promise(tab, "Thicken") == "Then {saved}"
   tab.click("Thicken")
   expect verdict(tab) == "Outlook: {saved}."
-  expect tab.attribute(css("#season-23"), "data-tip")
+  expect season_figures(tab, 23)
     == "Year 6: Drought. Outlook: 9 water, 17 needed, ending with 5 leaves and 126 sugar."
 
   click_spot(tab, 43)
