@@ -1,6 +1,6 @@
 import test_tabs { css, wait }
 import ./rules/game { Move }
-import ./steps { budget, color_at, figure, gauges, open_game, open_second_tab, pass_season, sugar }
+import ./steps { budget, color_at, figure, gauges, open_game, pass_season, sugar }
 
 with test_tabs
 
@@ -28,44 +28,6 @@ test "a double click passes one season" {
   tab.double_click("Let the season pass")
   wait(1s)
   expect tab.is_visible("Year 1 · Storms")
-}
-
-test "the game is still there after a reload, but a season can't be undone" {
-  tab = open_game()
-  pass_season(tab)
-  tab.reload()
-  expect tab.is_visible("Year 1 · Storms") and tab.is_disabled("Undo")
-}
-
-test "two tabs that act together change the same game" {
-  first = open_game(moves: [:thicken(1), :thicken(2)])
-  second = open_second_tab()
-  first.click("Undo")
-  second.click("Undo")
-  wait(500ms)
-  expect sugar(first) == "14" and sugar(second) == "14"
-}
-
-test "a save that's damaged or impossible starts a fresh tree" {
-  tab = open_game(moves: [:abandon(0), :nudge(900, 2), :reach(9000), :thicken(77)])
-  expect sugar(tab) == "14"
-  tab.store(:local, "game", "\{not json")
-  tab.reload()
-  expect sugar(tab) == "14"
-  pass_season(tab)
-  expect tab.is_visible("Year 1 · Storms")
-}
-
-test "the game goes on when it can't be saved, and is saved whole once it can be" {
-  tab = open_game()
-  tab.set_storage_full(true)
-  pass_season(tab)
-  expect tab.is_visible("Year 1 · Storms")
-  pass_season(tab)
-  tab.set_storage_full(false)
-  pass_season(tab)
-  tab.reload()
-  expect tab.is_visible("Year 1 · Dry season")
 }
 
 test "random clicks and keys never break the page" {

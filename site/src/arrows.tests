@@ -40,7 +40,7 @@ test "on any land and in any season, the arrows link the known spots" (seed: Int
 }
 
 // A small grid gives many spots that are level, or on a diagonal, or equally near.
-test "they also link spots that are scattered anyhow" (seed: Int) {
+test "the arrows link spots that are scattered anyhow" (seed: Int) {
   var rng = random.new(seed)
   side = rng.between(3, 30)
   cells = rng.sample(List.filled_by(side * side, cell => cell), rng.between(1, 2 * side))

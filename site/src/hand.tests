@@ -148,7 +148,7 @@ test "a click or a tap partway down a root in the cave chooses it, and makes no 
   expect saved_moves(tab) == moves + [:abandon(root_at(game, 148))]
 }
 
-test "that root can be pointed at and dragged from there, and the spot beside it still answers" {
+test "a root in the cave can be dragged from partway down, and the spot beside it still answers" {
   (game, moves) = play_through(:patient, 2, last_season: 18)
   tab = open_game(moves: moves)
   click_spot(tab, 149)

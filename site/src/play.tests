@@ -1,11 +1,51 @@
+// Saving the game, and sharing it between tabs.
 import json
 import test_tabs { BrowserTab, css, wait }
 import ./rules/players { play_through }
 import ./steps {
-  click_spot, far_left, left_tip, open_game, pass_season, save_unheard, saved_moves, sugar,
+  click_spot, far_left, left_tip, open_game, open_second_tab, pass_season, save_unheard,
+  saved_moves, sugar,
 }
 
 with test_tabs
+
+test "the game is still there after a reload, but a season can't be undone" {
+  tab = open_game()
+  pass_season(tab)
+  tab.reload()
+  expect tab.is_visible("Year 1 · Storms") and tab.is_disabled("Undo")
+}
+
+test "two tabs that act together change the same game" {
+  first = open_game(moves: [:thicken(1), :thicken(2)])
+  second = open_second_tab()
+  first.click("Undo")
+  second.click("Undo")
+  wait(500ms)
+  expect sugar(first) == "14" and sugar(second) == "14"
+}
+
+test "a save that's damaged or impossible starts a fresh tree" {
+  tab = open_game(moves: [:abandon(0), :nudge(900, 2), :reach(9000), :thicken(77)])
+  expect sugar(tab) == "14"
+  tab.store(:local, "game", "\{not json")
+  tab.reload()
+  expect sugar(tab) == "14"
+  pass_season(tab)
+  expect tab.is_visible("Year 1 · Storms")
+}
+
+test "the game goes on when it can't be saved, and is saved whole once it can be" {
+  tab = open_game()
+  tab.set_storage_full(true)
+  pass_season(tab)
+  expect tab.is_visible("Year 1 · Storms")
+  pass_season(tab)
+  tab.set_storage_full(false)
+  pass_season(tab)
+  tab.reload()
+  expect tab.is_visible("Year 1 · Dry season")
+}
 
 test "a tab that slept on an old ending can't plant over the fig that's been raised since" {
   tab = open_game(moves: play_through(:idle, 2).1)
@@ -106,7 +146,7 @@ test "there's a notice just when something is saved that isn't a game" {
   }
 }
 
-test "a screen reader hears the notice, since it comes into a live region that's already there" {
+test "a screen reader hears of an unread save, in a live region that's already there" {
   tab = open_with_save("not json")
   tab.reload()
   expect tab.attribute(css(".toasts"), "aria-live") == "polite" and tab.count(css(".toast")) == 0
@@ -114,7 +154,7 @@ test "a screen reader hears the notice, since it comes into a live region that's
   expect tab.has_text(css(".toasts"), unread_notice)
 }
 
-test "the notice outlasts all that isn't a move, and stays away once it's dismissed" {
+test "an unread save's notice outlasts all that isn't a move, and stays away once it's dismissed" {
   tab = open_with_save("not json")
   click_spot(tab, left_tip)
   for key in ["escape", "u", "t", "a"] { tab.press(key) }
@@ -125,7 +165,7 @@ test "the notice outlasts all that isn't a move, and stays away once it's dismis
   expect not tab.is_visible(unread_notice) and tab.stored(:local, "game") == "not json"
 }
 
-test "any move ends the notice for good, even if it can't be saved and is undone" {
+test "any move ends an unread save's notice for good, even if it can't be saved and is undone" {
   set_time_limit(120s)
   change = each(Change.all.filter(kind => kind is not :undo | :try_again))
   tab = open_with_save("not json")

@@ -35,7 +35,7 @@ fn open_at_the_rock() -> BrowserTab {
   tab
 }
 
-test "it's off in a new game, and stays on through a reload and a season" {
+test "the switch is off in a new game, and stays on through a reload and a season" {
   tab = open_game()
   expect not is_on(tab) and promise(tab) is none
   tab.click(rock_switch)
@@ -48,7 +48,7 @@ test "it's off in a new game, and stays on through a reload and a season" {
   expect not is_on(tab)
 }
 
-test "the sum and the arrows follow it and its undoing, and a held tip grows on once it's off" {
+test "the sum and the arrows follow the switch and Undo, and a held tip grows on once it's off" {
   tab = open_at_the_rock()
   expect unguided_spots(tab) == [44, 5, 8] and sugar(tab) == "14"
   expect growth(tab) == "−9" and next_sugar(tab) == "16" and shows_arrow(tab, 44, 57)
@@ -69,7 +69,7 @@ test "the sum and the arrows follow it and its undoing, and a held tip grows on 
   expect unguided_spots(tab) == [57, 15, 22] and sugar(tab) == "27"
 }
 
-test "a tip waits while rock is its dampest crack, and takes the soil once that's damper" {
+test "with the switch on, a tip waits while rock is dampest, and takes the soil once that's damper" {
   tab = open_game(moves: [:pass_season, :pass_season])
   click_spot(tab, 30)
   pass_season(tab)
@@ -92,7 +92,7 @@ test "a tip waits while rock is its dampest crack, and takes the soil once that'
   expect unguided_spots(tab) == [29, 2, 21]
 }
 
-test "a nudge still goes through rock, and its tip is held where it ends" {
+test "with the switch on, a nudge still goes through rock, and its tip is held where it ends" {
   tab = open_at_the_rock()
   tab.click(rock_switch)
   point_at(tab, 58)
@@ -107,7 +107,7 @@ test "a nudge still goes through rock, and its tip is held where it ends" {
   expect grown.map(root => land.spots[root.spot].ground) == [:soil, :soil]
 }
 
-test "turning it on leaves the seasons that have passed as they were" {
+test "turning the switch on leaves the seasons that have passed as they were" {
   tab = open_at_the_rock()
   pass_season(tab)
   tab.click(rock_switch)
@@ -118,7 +118,7 @@ test "turning it on leaves the seasons that have passed as they were" {
   expect tab.is_visible("A thread in limestone")
 }
 
-test "it promises the verdict that follows, each way, when it keeps a tip from a rain pocket" {
+test "the switch promises the verdict that follows, each way, when it keeps a tip from a pocket" {
   tab = open_game(moves: [:pass_season, :pass_season])
   tab.click("Rest tips")
   click_spot(tab, 43)
@@ -133,7 +133,7 @@ test "it promises the verdict that follows, each way, when it keeps a tip from a
   expect growth(tab) == "−0" and next_sugar(tab) == "46"
 }
 
-test "the cave stays open to an unguided tip" {
+test "with the switch on, the cave stays open to an unguided tip" {
   tab = open_game(moves: play_through(:patient, 2, last_season: 8).1)
   for control in ["Rest tips", rock_switch] { tab.click(control) }
   click_spot(tab, 141)
@@ -143,7 +143,7 @@ test "the cave stays open to an unguided tip" {
   expect saved_game(tab).fig.roots.fills(143) and sugar(tab) == "81"
 }
 
-test "it's offered with no unguided tip, and with a root chosen" {
+test "the switch is offered with no unguided tip, and with a root chosen" {
   tab = open_game(moves: [:rest_unguided])
   tab.click(rock_switch)
   expect is_on(tab)
@@ -152,7 +152,7 @@ test "it's offered with no unguided tip, and with a root chosen" {
   expect not is_on(tab) and tab.is_visible("Thicken")
 }
 
-test "tabs share it, and one that's behind shows the game's switch and not its own click" {
+test "tabs share the switch, and one that's behind shows the game's and not its own click" {
   tab = open_game()
   other = open_second_tab()
   other.click(rock_switch)
@@ -165,7 +165,7 @@ test "tabs share it, and one that's behind shows the game's switch and not its o
   expect is_on(tab) and saved_moves(tab) == elsewhere.moves
 }
 
-test "Space flips it, and the shortcuts work while it has the focus" {
+test "Space flips the switch, and the shortcuts work while it has the focus" {
   tab = open_game()
   tab.focus(rock_switch)
   tab.press("space")
@@ -176,7 +176,7 @@ test "Space flips it, and the shortcuts work while it has the focus" {
   expect saved_moves(tab) == [:keep_out_of_rock(true), :pass_season]
 }
 
-test "K flips it each way, as the help says" {
+test "K flips the switch each way, as the help says" {
   tab = open_game()
   tab.press("k")
   expect is_on(tab)
@@ -188,7 +188,7 @@ test "K flips it each way, as the help says" {
   expect tab.has_text(css(".help"), "waits, and doesn't take a drier one")
 }
 
-test "a finger flips it, anywhere along its row" {
+test "a finger flips the switch, anywhere along its row" {
   tab = open_phone(360, 640)
   tab.tap(rock_switch)
   expect is_on(tab)

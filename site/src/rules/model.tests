@@ -250,7 +250,7 @@ test "every move does what the model does" (player: Player, seed: Int, whims: Wh
   _ = play_beside_model(player, seed, whims)
 }
 
-test "the model is also met where roots starve, the pool is reached and the fig dies" {
+test "games agree with the model where roots starve, the pool is reached and the fig dies" {
   games = List.filled_by(12, seed => play_beside_model(:patient, seed, seed % 6))
   expect games.any(game => game.history.any(ledger => ledger.starved > 1))
   expect games.any(game => game.curtain() > 0 and game.fig.is_alive())

@@ -78,7 +78,8 @@ test "played as the outlook assumes, every figure comes true" (
     and leaves.min() == fewest
 }
 
-// The ticket's words, a season at a time. Also gives the first thing that went wrong, if any did.
+// Plays a season at a time until a root fills the goal or the game is over. Gives the wait, and
+// the first thing that went wrong on the way, if anything did.
 fn plain_wait(nudged: Game, goal: Size) -> (Wait, Wait?) {
   var game = nudged, reasons = List<Wait>()
   for count in 1..=24 {
@@ -110,11 +111,11 @@ fn compare_waits(game: Game, first_goal: Size) -> List<(Wait, Wait?)> {
   answers
 }
 
-test "a wait is what playing it out gives" (player: Player, seed: Int, season: Season) {
+test "a nudge's wait is what playing it out gives" (player: Player, seed: Int, season: Season) {
   _ = compare_waits(unruly_game(player, seed, season), seed.floor_mod(7))
 }
 
-test "that's also so for each kind of wait" {
+test "long waits, and each reason for never getting there, are what playing a nudge out gives" {
   answers = List
     .filled_by(72, seed => unruly_game(:patient, seed, seed % 24))
     .flat_map(game => compare_waits(game, 0))
@@ -176,7 +177,7 @@ test "hidden rock changes no outlook, promise or wait" (
   }
 }
 
-test "that hidden rock would show, if the outlook let the tips wander on" {
+test "hidden rock does change the game if the unguided tips are left to wander" {
   var (game, _) = play_through(:patient, 2, last_season: 7)
   var twin = with_other_rock(game, false)
   for _ in 0..6 { expect game.play(:pass_season) and twin.play(:pass_season) }

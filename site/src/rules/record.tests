@@ -33,9 +33,8 @@ test "a move that isn't possible is skipped, and those after it still count" {
   expect game.season() == 1 and game.fig.roots.living() == [2, 3, 4]
 }
 
-// If this or one of the next three tests fails, a change has altered the games that people have
-// saved.
-test "a game that was saved earlier comes out as it did" {
+// If any test from here on fails, a change has altered the games that people have saved.
+test "a saved game of nudges, thickenings and cuts comes out as it always has" {
   record = json.decode<Record>("""
     \{"seed":2,"moves":["pass_season",\{"thicken":1},\{"thicken":2},\{"thicken":3},"pass_season",
     "pass_season",\{"thicken":7},\{"thicken":8},\{"thicken":9},"pass_season",\{"rest":13},
@@ -50,6 +49,29 @@ test "a game that was saved earlier comes out as it did" {
     == [13, 29, 20, 10, 43, 53, 14, 1, 44, 53, 32, 19, 52, 22, 9]
   expect (game.fig.sugar, game.fig.leaves, game.fig.roots.living().size, game.curtain())
     == (64, 23, 39, 3)
+}
+
+test "a saved game whose tip wandered in the rock comes out as it always has" {
+  record = json.decode<Record>("""
+    \{"seed":2,"moves":[\{"reach":44},"pass_season","pass_season",\{"reach":43},"pass_season",
+    "pass_season","pass_season","pass_season"]}
+    """)
+  game = record.replay(carve(record.seed))
+  spots = game.fig.roots.all.map(root => root.spot)
+  expect spots.filter(at => game.land.spots[at].ground != :soil) == [44, 57, 58, 43, 45, 42, 54]
+  expect game.history.map(ledger => ledger.sugar) == [14, 16, 19, 12, 18, 31]
+}
+
+test "a saved game that used Keep out of rock comes out as it always has" {
+  record = json.decode<Record>("""
+    \{"seed":2,"moves":[\{"reach":44},"pass_season",\{"keep_out_of_rock":true},"pass_season",
+    "pass_season",\{"reach":58},"pass_season","pass_season",\{"keep_out_of_rock":false},
+    "pass_season"]}
+    """)
+  game = record.replay(carve(record.seed))
+  expect game.fig.roots.all.map(root => root.spot)
+    == [0, 6, 7, 19, 32, 44, 5, 8, 4, 9, 3, 10, 57, 58, 15, 22, 2, 21, 45, 1, 20]
+  expect game.history.map(ledger => ledger.sugar) == [14, 21, 31, 22, 30, 42]
 }
 
 // A number that changes if any spot's ground or seep does, or any crack.
@@ -68,27 +90,4 @@ fn fingerprint(land: Land) -> Int {
 test "a seed carves the land that it always has" {
   expect [2, 1000, 987_654_321].map(seed => fingerprint(carve(seed)))
     == [775551438, 202042965, 249769069]
-}
-
-test "so does one whose tip was left to wander in the rock" {
-  record = json.decode<Record>("""
-    \{"seed":2,"moves":[\{"reach":44},"pass_season","pass_season",\{"reach":43},"pass_season",
-    "pass_season","pass_season","pass_season"]}
-    """)
-  game = record.replay(carve(record.seed))
-  spots = game.fig.roots.all.map(root => root.spot)
-  expect spots.filter(at => game.land.spots[at].ground != :soil) == [44, 57, 58, 43, 45, 42, 54]
-  expect game.history.map(ledger => ledger.sugar) == [14, 16, 19, 12, 18, 31]
-}
-
-test "and so does one that was kept out of rock, if no tip turned aside" {
-  record = json.decode<Record>("""
-    \{"seed":2,"moves":[\{"reach":44},"pass_season",\{"keep_out_of_rock":true},"pass_season",
-    "pass_season",\{"reach":58},"pass_season","pass_season",\{"keep_out_of_rock":false},
-    "pass_season"]}
-    """)
-  game = record.replay(carve(record.seed))
-  expect game.fig.roots.all.map(root => root.spot)
-    == [0, 6, 7, 19, 32, 44, 5, 8, 4, 9, 3, 10, 57, 58, 15, 22, 2, 21, 45, 1, 20]
-  expect game.history.map(ledger => ledger.sugar) == [14, 21, 31, 22, 30, 42]
 }

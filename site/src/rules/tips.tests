@@ -18,7 +18,7 @@ test "an unguided tip goes for the topsoil in the rain, and dives in the dry sea
   expect season([Tip { root: 0 }], 0, 99, :dry) == ([3], 2)
 }
 
-test "it passes over a crack that's already filled" {
+test "an unguided tip passes over a crack that's already filled" {
   expect season([Tip { root: 0 }], 1, 99, :rain) == ([2], 2)
 }
 
@@ -104,14 +104,14 @@ test "on any ground, the switch only stops a tip that would enter rock, and neve
   expect crack_taken(land, sugar, weather, true) == if is_rock { none } else { free }
 }
 
-test "with only rock beside it, it spends nothing and is still a tip" {
+test "a tip that's kept out of rock, with only rock beside it, spends nothing and is still a tip" {
   var land = well(), roots = well_roots(3), tips: List<Tip> = [Tip { root: 3 }]
   land.spots[4].ground = each(Ground.rock, :pocket)
   expect grow(edit tips, edit roots, 99, land, :rain, keeps_out_of_rock: true) == 0
   expect tips == [Tip { root: 3 }] and roots == well_roots(3)
 }
 
-test "it still goes on to the cave's roof, its air and the pool" {
+test "a tip that's kept out of rock still enters the cave's roof, its air and the pool" {
   last = each(4, 5, 6)
   var roots = well_roots(last), tips: List<Tip> = [Tip { root: last }]
   _ = grow(edit tips, edit roots, 99, well(), :rain, keeps_out_of_rock: true)

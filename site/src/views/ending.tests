@@ -44,7 +44,7 @@ test "a fig that dies in a year's last season died in that year, and new ground 
   expect tab.stored(:local, "game")?.contains(`"seed":2,`) == false
 }
 
-test "the chart's figures can be read without a mouse" {
+test "the ending's water chart can be read without a mouse" {
   tab = open_game(moves: play_through(:idle, 2).1)
   for key in ["tab", "right"] { tab.press(key) }
   wait(1s)
