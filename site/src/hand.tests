@@ -3,8 +3,9 @@ import ./rules/game { Move }
 import ./rules/players { play_through }
 import ./rules/sample_games { root_at }
 import ./steps {
-  caption_in, click_at, click_spot, drag, effect_of, far_left, far_right, growth, land, left_root,
-  left_tip, open_game, open_phone, point_at, right_root, right_tip, saved_moves, trunk_x, verdict,
+  begin_drag, caption_in, click_at, click_spot, drag, effect_of, far_left, far_right, figure,
+  growth, has_chosen_root, land, left_root, left_tip, next_sugar, open_game, open_phone, point_at,
+  right_root, right_tip, saved_game, saved_moves, trunk_x, verdict,
 }
 
 with test_tabs
@@ -36,6 +37,40 @@ test "a drag nudges the root that it began on, even if another is nearer" {
   tab = open_game()
   drag(tab, right_tip, far_left)
   expect saved_moves(tab) == [:nudge(right_root, far_left)]
+}
+
+test "a drag from a root that's boxed in sends the nearest root, as its caption says" {
+  tab = open_game()
+  begin_drag(tab, trunk_spot, far_right)
+  expect caption_in(tab) == "Grow here: 6 sugar, 2 seasons. In soil, 80% damp."
+  tab.pointer_up()
+  expect saved_moves(tab) == [:reach(far_right)]
+  game = saved_game(tab)
+  expect game.fig.tips.first_where(tip => tip.root == root_at(game, 7))?.course == [8, 9, 10]
+  expect growth(tab) == "−8" and next_sugar(tab) == "17"
+}
+
+test "abandoning the chosen root lets go of it, and Undo has it chosen again" {
+  tab = open_game()
+  click_spot(tab, left_tip)
+  tab.press("a")
+  expect not has_chosen_root(tab) and figure(tab, "Water") == "10"
+  expect caption_in(tab) == "Grow here: 2 sugar, 1 season. In soil, 80% damp."
+  tab.press("u")
+  expect has_chosen_root(tab) and figure(tab, "Water") == "13"
+  expect tab.is_visible("A thread in soil") and caption_in(tab).starts_with("Let go.")
+}
+
+test "a chosen root that's also a nudge's goal offers to let go, and then to call off the nudge" {
+  // The left tip wanders into the goal, and only Space can take hold of a root there.
+  goal = left_tip - 1
+  tab = open_game(moves: [:nudge(right_root, goal), :pass_season])
+  point_at(tab, goal)
+  tab.press_in(css("canvas"), "space")
+  expect has_chosen_root(tab) and caption_in(tab).starts_with("Let go.")
+  tab.press("enter")
+  expect not has_chosen_root(tab) and caption_in(tab).starts_with("Call off this nudge.")
+  expect saved_moves(tab).size == 2
 }
 
 test "a chosen tip goes where the next click is, and is then let go" {

@@ -6,7 +6,8 @@ import ./rules/land { trunk_spot }
 import ./rules/players { play_through }
 import ./rules/sample_games { root_at, wither_with_a_tip }
 import ./steps {
-  begin_drag, caption_in, drag, far_left, left_root, left_tip, open_game, right_tip, saved_moves,
+  begin_drag, caption_in, drag, far_left, left_root, left_tip, open_game, point_at, right_tip,
+  saved_moves,
 }
 
 with test_tabs
@@ -153,4 +154,20 @@ test "the keys leave a game alone once it's over" {
   tab.focus(css("canvas"))
   for key in ["r", "k", "u", "left", "enter", "a", "n"] { tab.press(key) }
   expect saved_moves(tab) == moves and tab.is_visible("The fig has withered")
+}
+
+test "the trunk can be chosen and let go, but not thickened, abandoned or rested" {
+  tab = open_game()
+  tab.press_in(css("canvas"), "up")
+  expect caption_in(tab) == "Choose the trunk. In soil, 80% damp."
+  tab.press("enter")
+  expect caption_in(tab).starts_with("Let go.") and tab.is_visible("The trunk")
+  for deed in ["Thicken", "Abandon", "Rest"] { expect not tab.is_visible(deed) }
+  for key in ["t", "a", "r"] { tab.press(key) }
+  expect saved_moves(tab).is_empty()
+
+  tab.press("enter")
+  expect caption_in(tab).starts_with("Choose the trunk.") and not tab.is_visible("The trunk")
+  point_at(tab, 143)
+  expect caption_in(tab) == "No known crack leads here. In the cenote, 100% damp."
 }

@@ -101,6 +101,16 @@ test "a tab only changes the game that it shows, and catches up if it's behind" 
   expect tab.stored(:local, "game") != json.encode(elsewhere)
 }
 
+test "Undo does nothing in a tab that's behind and has nothing to undo" {
+  tab = open_game()
+  elsewhere = Record { seed: 2, moves: [:pass_season, :thicken(1)] }
+  save_unheard(tab, elsewhere)
+  tab.press("u")
+  wait(1s)
+  expect tab.is_visible("Year 1 · First rains") and tab.count(css(".toast")) == 0
+  expect saved_moves(tab) == elsewhere.moves
+}
+
 const unread_notice = "Your saved game couldn't be read, so this is a new one."
 
 fn open_with_save(text: Str) -> BrowserTab {
@@ -163,6 +173,17 @@ test "an unread save's notice outlasts all that isn't a move, and stays away onc
   tab.click(each("OK", "Dismiss"))
   wait(1s)
   expect not tab.is_visible(unread_notice) and tab.stored(:local, "game") == "not json"
+}
+
+test "dismissing the notice leaves an unread save alone, so a reload gives the notice again" {
+  tab = open_with_save("not json")
+  tab.click("OK")
+  wait(1s)
+  expect not tab.is_visible(unread_notice)
+  tab.reload()
+  wait(500ms)
+  expect tab.is_visible(unread_notice)
+  expect tab.stored(:local, "game") == "not json" and tab.stored(:local, "game.unread") is none
 }
 
 test "any move ends an unread save's notice for good, even if it can't be saved and is undone" {

@@ -3,7 +3,7 @@ import test_tabs { BrowserTab, css, wait }
 import ./rules/players { play_through }
 import ./rules/record { Record }
 import ./steps {
-  caption_in, click_spot, growth, land, left_tip, next_sugar, open_game, open_phone,
+  caption_in, click_spot, effect_of, growth, land, left_tip, next_sugar, open_game, open_phone,
   open_second_tab, pass_season, point_at, save_unheard, saved_game, saved_moves, season_figures,
   shows_arrow, sugar, verdict,
 }
@@ -90,6 +90,21 @@ test "with the switch on, a tip waits while rock is dampest, and takes the soil 
   expect is_on(tab) and growth(tab) == "−6" and next_sugar(tab) == "43" and shows_arrow(tab, 30, 29)
   pass_season(tab)
   expect unguided_spots(tab) == [29, 2, 21]
+}
+
+test "Rest tips counts and stops a tip that the switch holds, and turning it off wakes none" {
+  tab = open_game(moves: [:pass_season, :pass_season])
+  click_spot(tab, 30)
+  pass_season(tab)
+  tab.click(rock_switch)
+  expect effect_of(tab, "Rest tips") == "Stop 3 unguided tips to save sugar"
+  expect unguided_spots(tab).has(30)
+  tab.click("Rest tips")
+  expect growth(tab) == "−0" and next_sugar(tab) == "40"
+  tab.click(rock_switch)
+  expect not is_on(tab) and growth(tab) == "−0" and next_sugar(tab) == "40"
+  pass_season(tab)
+  expect growth(tab) == "−0" and next_sugar(tab) == "54"
 }
 
 test "with the switch on, a nudge still goes through rock, and its tip is held where it ends" {

@@ -131,6 +131,8 @@ pub fn next_sugar(tab: BrowserTab) -> Text { figure(tab, "In store next season")
 
 pub fn verdict(tab: BrowserTab) -> Text { tab.texts(css(".verdict")).join("") }
 
+pub fn has_chosen_root(tab: BrowserTab) -> Bool { tab.is_visible(css(".tending")) }
+
 pub fn caption_in(tab: BrowserTab) -> Text { tab.texts(css("#caption")).join("") }
 
 // What a button such as Thicken says that it would do.

@@ -28,6 +28,25 @@ test "a patient player's last season ends with a curtain, which can be saved as 
   expect tab.downloads().size == 1
 }
 
+test "an ending's title and figures follow the roots in the pool, and whether the fig lived" {
+  (seed, heading, roots, leaves, made, opening) = each(
+    (18, "A lifeline", "2", "4", "364", "Three droughts have come and gone."),
+    (14, "A fringe of roots", "3", "15", "425", "Three droughts have come and gone."),
+    (
+      12,
+      "The fig has withered",
+      "2",
+      "0",
+      "342",
+      "It died in year 6, with the cenote in its grasp.",
+    ),
+  )
+  tab = open_game(moves: play_through(:patient, seed).1, seed: seed)
+  expect tab.texts(css(".ending h2")) == [heading]
+  expect gauges(tab) == [roots, "in the pool", leaves, "still green", made, "made in all"]
+  expect tab.texts(css(".ending p")) is [told] and told.starts_with(opening)
+}
+
 test "a fig that's left alone withers, and the same ground can be tried again" {
   tab = open_game(moves: play_through(:idle, 2).1)
   expect tab.is_visible("The fig has withered") and tab.screen().contains("It died in year 6")

@@ -2,7 +2,11 @@ import test_tabs { BrowserTab, css, wait }
 import ../rules/game { Move }
 import ../rules/players { play_through }
 import ../rules/record { Record }
-import ../steps { open_game, open_second_tab, pass_season, save_unheard, tap_spot, verdict }
+import ../rules/sample_games { starving_moves }
+import ../steps {
+  click_spot, has_chosen_root, open_game, open_second_tab, pass_season, save_unheard, sugar,
+  tap_spot, verdict,
+}
 
 with test_tabs
 
@@ -44,6 +48,18 @@ test "the verdict is there until the game ends" {
     == "Outlook: the fig lives, with 13 roots in the pool and 40 leaves at the fewest."
   pass_season(tab)
   expect tab.count(css(".verdict")) == 0
+}
+
+test "the page warns of roots that will starve, and lets go of a chosen one once it has" {
+  warning = "Sugar won't cover the upkeep, so 6 stretches of root will starve."
+  tab = open_game(moves: starving_moves(thickenings: 0))
+  click_spot(tab, 13)
+  for _ in 0..3 { tab.press("t") }
+  expect has_chosen_root(tab) and sugar(tab) == "4"
+  expect tab.texts(css("footer [role=alert]")) == [warning]
+  pass_season(tab)
+  expect not has_chosen_root(tab) and sugar(tab) == "0"
+  expect tab.count(css("footer [role=alert]")) == 0
 }
 
 // Whether all of an element is between the panel's top and the given edge.
