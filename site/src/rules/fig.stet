@@ -5,8 +5,8 @@ import ./roots {
   Roots, end_dies_alone, girth_worth, is_cut_at, starves_no_more_than_needed, stays_in_place,
   thicker, trunk, upkeep_of,
 }
-import ./tips { Tip, are_on_living_roots, grow }
-import ./turns { Growth, carries_tips_over, most_stretches }
+import ./tips { Conditions, Tip, are_on_living_roots, grow }
+import ./turns { carries_tips_over, growth_from, most_stretches }
 import ./water { drops_in_reach, rise }
 
 // A fig with fewer leaves than this has died.
@@ -34,7 +34,7 @@ pub type Fig {
   pub readonly tips: List<Tip>,
   pub readonly sugar: Int,
   pub readonly leaves: Size,
-  pub readonly keeps_out_of_rock: Bool = false,  // This binds only the unguided tips.
+  pub readonly keeps_out_of_rock: Bool = false,
 }
   // The tree never spends sugar that it doesn't hold.
   claim @sugar >= 0
@@ -44,7 +44,8 @@ pub type Fig {
 // A seedling has put out three short roots, each with a tip.
 pub fn Fig.new(land: Land) -> Fig {
   var roots = Roots(), tips = List.filled(3, Tip { root: trunk })
-  _ = grow(edit tips, edit roots, 100, land, :rain)
+  first_rains = Conditions { land, weather: :rain, keeps_out_of_rock: false }
+  _ = grow(edit tips, edit roots, 100, first_rains)
   Fig { roots, tips, sugar: 14, leaves: 12 }
 }
 
@@ -90,8 +91,10 @@ pub fn Fig.live_season(edit self, land: Land, weather: Weather) -> Ledger {
 
   // Each unguided tip that doesn't starve takes the dampest crack, unless it has to wait.
   // Nothing else grows, apart from the guided tips.
-  claim @growth_since(before.size, land, weather).serves_every_tip(old @tips, @tips)
-  claim @growth_since(before.size, land, weather).is_all_from(old @tips)
+  spec as_it_began = Conditions { land, weather, keeps_out_of_rock: old @keeps_out_of_rock }
+  spec start = growth_from(before, result.sugar + result.growth, as_it_began)
+  claim start.after(@roots.all, result.growth).serves_every_tip(old @tips, @tips)
+  claim start.after(@roots.all, result.growth).is_all_from(old @tips)
   claim carries_tips_over(old @tips, @tips, @roots.all)
 
   flow = rise(@roots, land, weather)
@@ -103,7 +106,8 @@ pub fn Fig.live_season(edit self, land: Land, weather: Weather) -> Ledger {
   upkeep = @roots.upkeep()
   @sugar -= upkeep
 
-  growth = grow(edit @tips, edit @roots, @sugar, land, weather, @keeps_out_of_rock)
+  conditions = Conditions { land, weather, keeps_out_of_rock: @keeps_out_of_rock }
+  growth = grow(edit @tips, edit @roots, @sugar, conditions)
   @sugar -= growth
 
   leaf_change = leaves_after(@leaves, water - thirst) - @leaves
@@ -118,17 +122,6 @@ pub fn Fig.live_season(edit self, land: Land, weather: Weather) -> Ledger {
     leaf_change,
     leaves: @leaves,
     sugar: @sugar,
-  }
-}
-
-pub spec fn Fig.growth_since(self, first_new: Int, land: Land, weather: Weather) -> Growth {
-  Growth {
-    all: @roots.all,
-    first_new,
-    sugar_left: @sugar,
-    land,
-    weather,
-    keeps_out_of_rock: @keeps_out_of_rock,
   }
 }
 

@@ -5,7 +5,8 @@ import ./fig { Fig, Ledger }
 import ./land { Land }
 import ./roots { girth_worth, hangs_from, is_cut_at, is_cut_off, stays_in_place, thicker, trunk }
 import ./routes { Route, find_route }
-import ./turns { carries_tips_over, is_in_rock }
+import ./tips { Conditions }
+import ./turns { carries_tips_over, growth_from, is_in_rock }
 import ./water { Flow, rise }
 
 // A `root` is a position among the fig's roots, and a `goal` is one among the land's spots.
@@ -154,7 +155,14 @@ pub fn Game.play(edit self, move: Move) -> Bool {
   // As a season passes, each unguided tip takes the dampest crack in that season's weather,
   // and nothing grows but the tips.
   claim if result and move == :pass_season {
-    growth = @fig.growth_since(before.size, @land, forecast[old @history.size])
+    spent = @fig.roots.worth(@land) - (old @fig).roots.worth(@land)
+    conditions = Conditions {
+      land: @land,
+      weather: forecast[old @history.size],
+      keeps_out_of_rock: @fig.keeps_out_of_rock,
+    }
+
+    growth = growth_from(before, @fig.sugar + spent, conditions).after(@fig.roots.all, spent)
     growth.serves_every_tip(tips, @fig.tips) and growth.is_all_from(tips)
   }
 

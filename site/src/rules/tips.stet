@@ -18,6 +18,9 @@ pub fn Tip.is_guided(self) -> Bool {
   not @course.is_empty()
 }
 
+// What the tips grow under, for one season. The switch binds only the unguided ones.
+pub data Conditions { land: read Land, weather: Weather, keeps_out_of_rock: Bool }
+
 pub spec fn are_on_living_roots(tips: [Tip], all: [Root]) -> Bool {
   every tip in tips { tip.root < all.size and all[tip.root].is_living }
 }
@@ -38,54 +41,64 @@ pub fn dampest_crack(from: Size, roots: Roots, land: Land, weather: Weather) -> 
   open.max_by(crack => (land.spots[crack.to].dampness(weather), -land.toll(crack.to)))
 }
 
-// Moves the tip along one crack if `sugar` is enough, and returns what that cost.
-fn Tip.advance(
-  edit self,
-  edit roots: Roots,
-  sugar: Int,
-  land: Land,
-  weather: Weather,
-  keeps_out_of_rock: Bool,
-) -> Int {
-  proved require @root < roots.all.size and roots.all[@root].is_living
-  claim @root < roots.all.size and roots.all[@root].is_living
-  claim roots.all.starts_with((old roots).all)
+// An unguided tip takes the dampest crack that it can reach, or waits until it may and can pay.
+// Returns what that cost.
+fn Tip.wander(edit self, edit roots: Roots, sugar: Int, conditions: Conditions) -> Int {
+  proved require not @is_guided() and @root < roots.all.size and roots.all[@root].is_living
+  spec before = (old roots).all
+  claim not @is_guided() and @root < roots.all.size and roots.all[@root].is_living
   claim result == 0 or 0 < result <= sugar
-  claim roots.worth(land) == (old roots).worth(land) + result
+  claim roots.worth(conditions.land) == (old roots).worth(conditions.land) + result
 
-  // An unguided tip takes the dampest crack that it can reach, or waits until it may and can pay.
-  claim if not old @is_guided() {
-    match dampest_crack((old roots).all[old @root].spot, old roots, land, weather) {
-      some(crack) if keeps_out_of_rock and is_in_rock(crack.to, land) =>
-        roots.all == (old roots).all
-      some(crack) if land.toll(crack.to) <= sugar => roots.all
-        == (old roots).all + [Root { spot: crack.to, parent: old @root, length: crack.length }]
-      else => roots.all == (old roots).all
-    }
+  spec from = before[old @root].spot
+  claim match dampest_crack(from, old roots, conditions.land, conditions.weather) {
+    some(crack) if conditions.keeps_out_of_rock and is_in_rock(crack.to, conditions.land) =>
+      roots.all == before
+    some(crack) if conditions.land.toll(crack.to) <= sugar =>
+      roots.all == before + [Root { spot: crack.to, parent: old @root, length: crack.length }]
+    else => roots.all == before
   }
 
   // These say the same in the words of a whole season, for `grow`.
-  spec start = growth_from((old roots).all, sugar, land, weather, keeps_out_of_rock)
+  spec start = growth_from(before, sugar, conditions)
   claim start.leads_to(start.after(roots.all, result))
-  claim if not old @is_guided() {
-    not @is_guided() and start.after(roots.all, result).is_fair_turn(old @root, @root)
-  }
-
-  claim roots.all.size <= (old roots).all.size + 1
-  claim every at in (old roots).all.size..roots.all.size {
+  claim start.after(roots.all, result).is_fair_turn(old @root, @root)
+  claim every at in before.size..roots.all.size {
     start.after(roots.all, result).is_work_of(at, old self)
   }
 
-  claim @course == old @course or (old @is_guided() and @course == (old @course)[1..])
   claim is_same_tip(old self, self, roots.all)
 
-  from = roots.all[@root].spot
-  crack = match @course.first() {
-    some(next) => land.crack_between(from, next) else panic("a course keeps to the cracks")
-    none => dampest_crack(from, roots, land, weather) else return 0
+  land = conditions.land
+  crack = dampest_crack(roots.all[@root].spot, roots, land, conditions.weather) else return 0
+  is_barred = conditions.keeps_out_of_rock and land.spots[crack.to].ground.is_rock()
+  cost = land.toll(crack.to)
+  if is_barred or cost > sugar { return 0 }
+  @root = roots.extend(@root, crack)
+  cost
+}
+
+// A guided tip takes the next crack of its course, if it can pay. Returns what that cost.
+fn Tip.follow_course(edit self, edit roots: Roots, sugar: Int, conditions: Conditions) -> Int {
+  proved require @is_guided() and @root < roots.all.size and roots.all[@root].is_living
+  spec before = (old roots).all
+  claim @root < roots.all.size and roots.all[@root].is_living
+  claim result == 0 or 0 < result <= sugar
+  claim roots.worth(conditions.land) == (old roots).worth(conditions.land) + result
+  claim @course == old @course or @course == (old @course)[1..]
+
+  spec start = growth_from(before, sugar, conditions)
+  claim start.leads_to(start.after(roots.all, result))
+  claim roots.all.size <= before.size + 1
+  claim every at in before.size..roots.all.size {
+    start.after(roots.all, result).is_work_of(at, old self)
   }
 
-  if keeps_out_of_rock and not @is_guided() and land.spots[crack.to].ground.is_rock() { return 0 }
+  claim is_same_tip(old self, self, roots.all)
+
+  land = conditions.land
+  crack =
+    land.crack_between(roots.all[@root].spot, @course[0]) else panic("a course keeps to the cracks")
 
   // Courses can overlap. A tip that finds its way already grown goes on from there.
   var cost = 0
@@ -97,66 +110,52 @@ fn Tip.advance(
     @root = roots.extend(@root, crack)
   }
 
-  if @is_guided() { _ = @course.remove(0) }
+  _ = @course.remove(0)
   cost
 }
 
 // Moves the tip as far as it goes in a season, and returns what that cost.
-fn Tip.take_turn(
-  edit self,
-  edit roots: Roots,
-  sugar: Int,
-  land: Land,
-  weather: Weather,
-  keeps_out_of_rock: Bool,
-) -> Int {
+fn Tip.take_turn(edit self, edit roots: Roots, sugar: Int, conditions: Conditions) -> Int {
   proved require sugar >= 0 and @root < roots.all.size and roots.all[@root].is_living
+  spec before = (old roots).all
   claim @root < roots.all.size and roots.all[@root].is_living
   claim 0 <= result <= sugar
-  claim roots.worth(land) == (old roots).worth(land) + result
-  spec start = growth_from((old roots).all, sugar, land, weather, keeps_out_of_rock)
+  claim roots.worth(conditions.land) == (old roots).worth(conditions.land) + result
+
+  spec start = growth_from(before, sugar, conditions)
   claim start.leads_to(start.after(roots.all, result))
   claim if not old @is_guided() {
     not @is_guided() and start.after(roots.all, result).is_fair_turn(old @root, @root)
   }
 
-  claim roots.all.size <= (old roots).all.size + most_stretches(old self)
-  claim every at in (old roots).all.size..roots.all.size {
+  claim roots.all.size <= before.size + most_stretches(old self)
+  claim every at in before.size..roots.all.size {
     start.after(roots.all, result).is_work_of(at, old self)
   }
 
   claim is_same_tip(old self, self, roots.all)
 
-  if not @is_guided() {
-    return @advance(edit roots, sugar, land, weather, keeps_out_of_rock)
-  }
+  if not @is_guided() { return @wander(edit roots, sugar, conditions) }
 
   var spent = 0
   for _ in 0..min(guided_pace, @course.size) {
-    spent += @advance(edit roots, sugar - spent, land, weather, keeps_out_of_rock)
+    spent += @follow_course(edit roots, sugar - spent, conditions)
   }
 
   spent
 }
 
 // A season's growth. Guided tips are fed first. Returns the sugar that it took.
-pub fn grow(
-  edit tips: List<Tip>,
-  edit roots: Roots,
-  sugar: Int,
-  land: Land,
-  weather: Weather,
-  keeps_out_of_rock: Bool = false,
-) -> Int {
+pub fn grow(edit tips: List<Tip>, edit roots: Roots, sugar: Int, conditions: Conditions) -> Int {
   require sugar >= 0
   proved require are_on_living_roots(tips, roots.all)
   claim are_on_living_roots(tips, roots.all)
   claim 0 <= result <= sugar
-  claim roots.worth(land) == (old roots).worth(land) + result
+  claim roots.worth(conditions.land) == (old roots).worth(conditions.land) + result
   claim roots.all.starts_with((old roots).all)
 
   // Every unguided tip has its turn, and nothing grows but the tips.
-  spec start = growth_from((old roots).all, sugar, land, weather, keeps_out_of_rock)
+  spec start = growth_from((old roots).all, sugar, conditions)
   claim start.after(roots.all, result).serves_every_tip(old tips, tips)
   claim start.after(roots.all, result).is_all_from(old tips)
   claim carries_tips_over(old tips, tips, roots.all)
@@ -177,10 +176,10 @@ pub fn grow(
     invariant start.after(roots.all, spent).is_all_from(queue[..turn])
     invariant every done in 0..turn { is_same_tip(queue[done], tips[done], roots.all) }
 
-    spent += tip.take_turn(edit roots, sugar - spent, land, weather, keeps_out_of_rock)
+    spent += tip.take_turn(edit roots, sugar - spent, conditions)
   }
 
-  tips = still_growing(tips, roots, land)
+  tips = still_growing(tips, roots, conditions.land)
   spent
 }
 

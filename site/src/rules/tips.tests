@@ -1,6 +1,14 @@
 import ./land { Dampness, Ground, Spot }
 import ./samples { well, well_roots }
 
+fn switch_off(land: Land, weather: Weather) -> Conditions {
+  Conditions { land, weather, keeps_out_of_rock: false }
+}
+
+fn switch_on(land: Land, weather: Weather) -> Conditions {
+  Conditions { land, weather, keeps_out_of_rock: true }
+}
+
 // Grows tips in the well for a season, and gives the spots that they filled and the cost.
 fn season(
   take tips: List<Tip>,
@@ -9,7 +17,7 @@ fn season(
   weather: Weather,
 ) -> (List<Size>, Int) {
   var roots = well_roots(last_root)
-  spent = grow(edit tips, edit roots, sugar, well(), weather)
+  spent = grow(edit tips, edit roots, sugar, switch_off(well(), weather))
   (roots.all[last_root + 1..].map(root => root.spot), spent)
 }
 
@@ -43,7 +51,7 @@ test "every unguided tip is served, down to the last of the sugar" {
 test "a tip that can't pay for the rock doesn't hold up one that can pay for the soil" {
   var roots = Roots(), tips: List<Tip> = [Tip { root: 1 }, Tip { root: 0 }]
   _ = roots.extend(0, Crack { to: 3, length: 50 })
-  expect grow(edit tips, edit roots, 4, well(), :rain) == 2
+  expect grow(edit tips, edit roots, 4, switch_off(well(), :rain)) == 2
   expect tips == [Tip { root: 1 }] and roots.fills(1)
 }
 
@@ -52,7 +60,7 @@ test "of two cracks that are equally damp, a tip takes the one that it can pay f
   land.spots[1].ground = :pocket
   land.spots[2].layer = 0
   expect land.spots[1].dampness(:rain) == land.spots[2].dampness(:rain)
-  expect grow(edit tips, edit roots, 4, land, :rain) == 2 and roots.fills(2)
+  expect grow(edit tips, edit roots, 4, switch_off(land, :rain)) == 2 and roots.fills(2)
 }
 
 test "guided tips are fed first" {
@@ -61,20 +69,20 @@ test "guided tips are fed first" {
 
 test "tips that share a course pay for it once, and become one" {
   var roots = Roots(), tips = List.filled(2, Tip { root: 0, course: [3, 4] })
-  expect grow(edit tips, edit roots, 99, well(), :rain) == 7
+  expect grow(edit tips, edit roots, 99, switch_off(well(), :rain)) == 7
   expect tips == [Tip { root: 2 }]
 }
 
 test "a tip at a dead end stops being a tip" {
   var roots = well_roots(6), tips: List<Tip> = [Tip { root: 6 }]
-  expect grow(edit tips, edit roots, 99, well(), :rain) == 5
+  expect grow(edit tips, edit roots, 99, switch_off(well(), :rain)) == 5
   expect tips.is_empty()
 }
 
 // Where a tip on the trunk grows in one season, if it does.
 fn crack_taken(land: Land, sugar: Int, weather: Weather, is_on: Bool) -> Size? {
   var roots = Roots(), tips: List<Tip> = [Tip { root: 0 }]
-  _ = grow(edit tips, edit roots, sugar, land, weather, keeps_out_of_rock: is_on)
+  _ = grow(edit tips, edit roots, sugar, Conditions { land, weather, keeps_out_of_rock: is_on })
   roots.all.get(1)?.spot
 }
 
@@ -107,13 +115,13 @@ test "on any ground, the switch only stops a tip that would enter rock, and neve
 test "a tip that's kept out of rock, with only rock beside it, spends nothing and is still a tip" {
   var land = well(), roots = well_roots(3), tips: List<Tip> = [Tip { root: 3 }]
   land.spots[4].ground = each(Ground.rock, :pocket)
-  expect grow(edit tips, edit roots, 99, land, :rain, keeps_out_of_rock: true) == 0
+  expect grow(edit tips, edit roots, 99, switch_on(land, :rain)) == 0
   expect tips == [Tip { root: 3 }] and roots == well_roots(3)
 }
 
 test "a tip that's kept out of rock still enters the cave's roof, its air and the pool" {
   last = each(4, 5, 6)
   var roots = well_roots(last), tips: List<Tip> = [Tip { root: last }]
-  _ = grow(edit tips, edit roots, 99, well(), :rain, keeps_out_of_rock: true)
+  _ = grow(edit tips, edit roots, 99, switch_on(well(), :rain))
   expect roots.fills(last + 1)
 }

@@ -3,26 +3,14 @@
 import ./calendar { Weather }
 import ./land { Crack, Land, toll_at }
 import ./roots { Root, is_filled }
-import ./tips { Tip }
+import ./tips { Conditions, Tip }
 
 // A season's growth so far. The roots from `first_new` on are the ones that it has added.
-pub spec data Growth {
-  all: [Root],
-  first_new: Int,
-  sugar_left: Int,
-  land: Land,
-  weather: Weather,
-  keeps_out_of_rock: Bool,
-}
+pub spec data Growth { all: [Root], first_new: Int, sugar_left: Int, conditions: Conditions }
 
-pub spec fn growth_from(
-  all: [Root],
-  sugar: Int,
-  land: Land,
-  weather: Weather,
-  keeps_out_of_rock: Bool,
-) -> Growth {
-  Growth { all, first_new: all.size, sugar_left: sugar, land, weather, keeps_out_of_rock }
+// A growth that's about to begin, with this much sugar to spend.
+pub spec fn growth_from(all: [Root], sugar: Int, conditions: Conditions) -> Growth {
+  Growth { all, first_new: all.size, sugar_left: sugar, conditions }
 }
 
 pub spec fn Growth.after(self, all: [Root], spent: Int) -> Growth {
@@ -45,7 +33,8 @@ pub spec fn is_in_rock(spot: Size, land: Land) -> Bool {
 
 // Whether a crack leads from a root to an empty spot, none leads to a damper one, and none that's
 // as damp is cheaper. The switch has no say in this.
-spec fn is_dampest(crack: Crack, root: Int, all: [Root], land: Land, weather: Weather) -> Bool {
+spec fn is_dampest(crack: Crack, root: Int, all: [Root], conditions: Conditions) -> Bool {
+  (land, weather) = (conditions.land, conditions.weather)
   (cracks, dampness) = (cracks_from(root, all, land), dampness_at(crack.to, land, weather))
   cracks.has(crack) and not is_filled(all, crack.to) and every other in cracks {
     is_filled(all, other.to)
@@ -60,23 +49,26 @@ pub spec fn is_boxed_in(root: Int, all: [Root], land: Land) -> Bool {
 }
 
 // Whether the switch keeps unguided tips out of a spot.
-spec fn Growth.bars(self, spot: Size) -> Bool { @keeps_out_of_rock and is_in_rock(spot, @land) }
+spec fn Growth.bars(self, spot: Size) -> Bool {
+  @conditions.keeps_out_of_rock and is_in_rock(spot, @conditions.land)
+}
 
 // Whether a root is new, and took the dampest crack that the older ones had left empty, which the
 // switch didn't bar.
 spec fn Growth.took_dampest(self, at: Int) -> Bool {
   if not 0 <= @first_new <= at < @all.size { return false }
   root = @all[at]
-  is_dampest(Crack { to: root.spot, length: root.length }, root.parent, @all[..at], @land, @weather)
+  is_dampest(Crack { to: root.spot, length: root.length }, root.parent, @all[..at], @conditions)
     and not @bars(root.spot)
 }
 
 // The only reasons for an unguided tip to stay put: it's boxed in, or its dampest crack is too dear
 // or is barred.
 spec fn Growth.has_to_wait(self, root: Int) -> Bool {
-  is_boxed_in(root, @all, @land) or any crack in cracks_from(root, @all, @land) {
-    is_dampest(crack, root, @all, @land, @weather)
-      and (toll_at(crack.to, @land) > @sugar_left or @bars(crack.to))
+  land = @conditions.land
+  is_boxed_in(root, @all, land) or any crack in cracks_from(root, @all, land) {
+    is_dampest(crack, root, @all, @conditions)
+      and (toll_at(crack.to, land) > @sugar_left or @bars(crack.to))
   }
 }
 
@@ -92,7 +84,7 @@ pub spec fn Growth.serves_every_tip(self, before: [Tip], after: [Tip]) -> Bool {
     if tip.course.size == 0 and tip.root < @all.size and @all[tip.root].is_living {
       any to: Size {
         @is_fair_turn(tip.root, to)
-          and (is_boxed_in(to, @all, @land)
+          and (is_boxed_in(to, @all, @conditions.land)
             or any next in after { next.root == to and next.course.size == 0 })
       }
     }
@@ -103,8 +95,8 @@ pub spec fn Growth.serves_every_tip(self, before: [Tip], after: [Tip]) -> Bool {
 spec fn Growth.is_joined(self, at: Int) -> Bool {
   if not 0 <= at < @all.size { return false }
   root = @all[at]
-  root.parent < at
-    and cracks_from(root.parent, @all, @land).has(Crack { to: root.spot, length: root.length })
+  cracks = cracks_from(root.parent, @all, @conditions.land)
+  root.parent < at and cracks.has(Crack { to: root.spot, length: root.length })
 }
 
 // Whether a new root is one that this tip may grow: on its course, or else in its dampest crack.
@@ -159,5 +151,7 @@ pub spec fn Growth.leads_to(self, next: Growth) -> Bool {
   next.all.size >= @all.size
     and next.all[..@all.size] == @all
     and next.sugar_left <= @sugar_left
-    and every at in @all.size..next.all.size { toll_at(next.all[at].spot, @land) <= @sugar_left }
+    and every at in @all.size..next.all.size {
+      toll_at(next.all[at].spot, @conditions.land) <= @sugar_left
+    }
 }
