@@ -3,10 +3,9 @@ import json { Json }
 import ./calendar { Weather, forecast, season_count, weather_in }
 import ./fig { Fig, Ledger }
 import ./land { Land }
-import ./roots { girth_worth, hangs_from, is_cut_at, is_cut_off, stays_in_place, thicker, trunk }
+import ./laws { Attempt }
+import ./roots { trunk }
 import ./routes { Route, find_route }
-import ./tips { Conditions }
-import ./turns { carries_tips_over, growth_from, is_in_rock }
 import ./water { Flow, rise }
 
 // A `root` is a position among the fig's roots, and a `goal` is one among the land's spots.
@@ -70,116 +69,34 @@ pub fn Game.route(self, from: Size?, goal: Size) -> Route? {
 
 // Returns false if the move isn't possible. Moves are read from storage, so it takes any numbers.
 pub fn Game.play(edit self, move: Move) -> Bool {
+  // laws.stet spells out the laws that are named here, under the same headings.
+  spec attempt = Attempt { before: old self, move, is_made: result }
+
+  // The brief's first rule: growth and upkeep never spend more sugar than the tree holds.
+  claim attempt.accounts_for_a_season(self)
+  claim attempt.spends_only_on_girth_between_seasons(self)
+
+  // The brief's second rule: unguided tips choose the dampest crack they can reach.
+  claim attempt.gives_each_tip_its_turn(self)
+
+  // The brief's third rule: a root cut off from the trunk supplies no water.
+  claim attempt.kills_just_what_is_cut_off(self)
+  claim attempt.gets_no_water_from_what_is_abandoned(self)
+  claim attempt.moves_or_revives_no_root(self)
+
+  // Which moves are made.
+  claim attempt.is_made_when_it_should_be()
   claim result or identical(self, old self)
 
-  // A game that's over takes no move, and until then a season can always pass.
-  claim if old @is_over() { not result }
-  claim if move == :pass_season { result == not old @is_over() }
-
-  // Only a season's passing can add sugar, grow a root, or change the leaves or the date.
-  claim move == :pass_season or @fig.sugar <= old @fig.sugar
-  claim if move != :pass_season {
-    @fig.roots.all.size == old @fig.roots.all.size
-      and @fig.leaves == old @fig.leaves
-      and @history == old @history
-  }
-
+  // What each move may change.
+  claim attempt.ages_only_with_a_season(self)
+  claim attempt.changes_girth_only_by_thickening(self)
+  claim attempt.stops_or_sends_just_its_own_tips(self)
   claim identical(@land, old @land)
 
-  // A season adds one ledger, which is what the page shows, and which accounts for all the sugar.
-  claim if result and move == :pass_season {
-    @history.last() is some(ledger)
-      and @history == old @history + [ledger]
-      and ledger.accounts_for(old @fig, @fig, @land)
-      and ledger.leaves == @fig.leaves
-      and ledger.sugar == @fig.sugar
-      and ledger.water
-        == rise((old @fig).roots, @land, forecast[old @history.size]).supplied.sum() / 1000
-  }
-
-  // Any living root but the trunk can be abandoned. That cuts off just what hangs from it.
-  spec before = (old @fig).roots.all
-  claim if move is :abandon(root) {
-    result == (not old @is_over() and root != trunk and not is_cut_off(before, root))
-  }
-
-  claim if result and move is :abandon(root) { is_cut_at(before, @fig.roots.all, root) }
-
-  // What the player abandons supplies no water, and nothing that's cut off ever rejoins.
-  claim if result and move is :abandon(root) and @flow() returns flow {
-    every at in 0..before.size {
-      if hangs_from(before, at, root) { flow.supplied[at] == 0 }
-    }
-  }
-
-  claim stays_in_place(before, @fig.roots.all)
-
-  // No other move kills a root, unless it starves as a season passes.
-  claim move is :abandon(_) | :pass_season
-    or every at, was in before { @fig.roots.all[at].is_living == was.is_living }
-
-  // Girth is never free, and only thickening spends sugar between seasons.
-  claim if move != :pass_season {
-    @fig.sugar + girth_worth(@fig.roots.all) == old @fig.sugar + girth_worth(before)
-  }
-
-  claim move is :thicken(_) | :pass_season or @fig.sugar == old @fig.sugar
-
-  // No other move changes a root's girth, and none makes a root thinner.
-  claim every at, was in before {
-    girth = @fig.roots.all[at].girth
-    girth == was.girth or (move is :thicken(_) and girth == thicker(was.girth))
-  }
-
-  // A move stops just the tips that it's about, and a nudge sends one to its goal. A season
-  // doesn't wake a tip that's been stopped, or forget a nudge.
-  spec tips = (old @fig).tips
-  claim if result {
-    match move {
-      :nudge(root, goal) => @fig.tips.last() is some(sent)
-        and sent.root == root
-        and sent.course.last() == goal
-        and @fig.tips == tips.filter(tip => tip.root != root) + [sent]
-      :reach(goal) => @fig.tips.last() is some(sent)
-        and sent.course.last() == goal
-        and @fig.tips == tips.filter(tip => tip.root != sent.root or tip.is_guided()) + [sent]
-      :call_off(goal) => @fig.tips == tips.filter(tip => tip.course.last() != goal)
-      :thicken(_) | :keep_out_of_rock(_) => @fig.tips == tips
-      :abandon(_) => @fig.tips == tips.filter(tip => @fig.roots.all[tip.root].is_living)
-      :rest(root) => @fig.tips == tips.filter(tip => tip.root != root)
-      :rest_unguided => @fig.tips == tips.filter(tip => tip.is_guided())
-      :pass_season => carries_tips_over(tips, @fig.tips, @fig.roots.all)
-    }
-  }
-
-  // As a season passes, each unguided tip takes the dampest crack in that season's weather,
-  // and nothing grows but the tips.
-  claim if result and move == :pass_season {
-    spent = @fig.roots.worth(@land) - (old @fig).roots.worth(@land)
-    conditions = Conditions {
-      land: @land,
-      weather: forecast[old @history.size],
-      keeps_out_of_rock: @fig.keeps_out_of_rock,
-    }
-
-    growth = growth_from(before, @fig.sugar + spent, conditions).after(@fig.roots.all, spent)
-    growth.serves_every_tip(tips, @fig.tips) and growth.is_all_from(tips)
-  }
-
-  // The switch can be flipped while the game lasts, and nothing else moves it.
-  spec was_on = (old @fig).keeps_out_of_rock
-  claim if move is :keep_out_of_rock(is_on) { result == (not old @is_over() and is_on != was_on) }
-  claim (@fig.keeps_out_of_rock != was_on) == (result and move is :keep_out_of_rock(_))
-
-  // While it's on, the player never pays for a root in rock that they didn't ask for.
-  claim if was_on {
-    every at in before.size..@fig.roots.all.size {
-      spot = @fig.roots.all[at].spot
-      if is_in_rock(spot, @land) {
-        any tip in tips { tip.course.has(spot) }
-      }
-    }
-  }
+  // Keep out of rock.
+  claim attempt.moves_the_switch_only_by_a_flip(self)
+  claim attempt.enters_barred_rock_only_on_a_course(self)
 
   if @is_over() or not @has_subject(move) { return false }
   match move {

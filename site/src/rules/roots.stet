@@ -229,13 +229,6 @@ pub fn Roots.thicken(edit self, at: Size) { @all[at].girth = thicker(@all[at].gi
 // Kills a root and all that grew from it.
 pub fn Roots.cut(edit self, cut: Size) {
   require trunk < cut < @all.size
-  claim @all.size == old @all.size
-  claim every at in 1..@all.size {
-    was = (old @all)[at]
-    @all[at]
-      == Root { ..was, is_living: was.is_living and at != cut and @all[was.parent].is_living }
-  }
-
   claim is_cut_at(old @all, @all, cut)
 
   spec before = @all
