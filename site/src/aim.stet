@@ -1,20 +1,9 @@
-// What the pointer is on, and what a click there would do.
+// What a click on a spot would do.
 import ./advice { promise_for }
-import ./picture/brush { Point, place_of }
-import ./picture/strands { strands_of }
 import ./rules/game { Game, Move }
 import ./rules/outlook { Verdict, Wait, wait_for }
 import ./rules/roots { trunk }
-import ./rules/routes { Route, known_spots }
-
-// How far from a spot or a root a click may land.
-const grasp = 36.0
-
-// A click this near a spot is right on it. That takes in the largest bead, and a tip's dot.
-const bead_radius = 5.0
-
-// The earlier case wins, whichever is nearer.
-type Hit = on_spot | on_root | miss
+import ./rules/routes { Route }
 
 pub type Aim =
   | choose(root: Size)
@@ -22,25 +11,6 @@ pub type Aim =
   | grow(move: Move, route: Route)
   | call_off
   | out_of_reach
-
-// The known spot that a place is right on, or else the root that it's on, or else the nearest of
-// either. A stretch of root counts as the spot where it ends.
-pub fn spot_near(game: Game, place: Point) -> Size? {
-  var nearby = List<(Hit, F64, Size)>()
-  for spot in known_spots(game.fig.roots, game.land) {
-    gap = (place - place_of(game.land.spots[spot])).length()
-    nearby.push((if gap <= bead_radius { :on_spot } else { :miss }, gap, spot))
-  }
-
-  strands = strands_of(game)
-  for root in game.fig.roots.living() {
-    (gap, is_on) = strands[root].gap_to(place)
-    nearby.push((if is_on { :on_root } else { :miss }, gap, game.fig.roots.all[root].spot))
-  }
-
-  (_, distance, spot) = try nearby.min_by(((hit, gap, _)) => (Int(hit), gap))
-  if distance <= grasp { spot } else { none }
-}
 
 // Growth starts at the root `from` if that has a way to the spot, and otherwise at the nearest.
 pub fn aim_at(game: Game, spot: Size, from: Size?) -> Aim {

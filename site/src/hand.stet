@@ -1,9 +1,10 @@
 // The player's hand: what it's over, what it has hold of, and the root that it has chosen.
 import widgets/toasts
-import ./aim { Aim, Caption, aim_at, spot_near }
+import ./aim { Aim, Caption, aim_at }
 import ./arrows { Arrow, arrow_steps }
 import ./picture/camera { Camera }
 import ./play
+import ./pointing { spot_near }
 import ./rules/land { trunk_spot }
 
 data Press { pointer: Int, spot: Size? }

@@ -75,17 +75,19 @@ pub fn Strand.path(self, grown: F64 = 1.0) -> List<Point> {
   sample(12, share => @at(share * grown))
 }
 
-// How far a place is from the middle of the strand as it's drawn, and whether it's on the strand.
-pub fn Strand.gap_to(self, place: Point) -> (F64, Bool) {
+// `distance` is from the middle line of the strand as it's drawn.
+pub data Gap { distance: F64, is_on_strand: Bool }
+
+pub fn Strand.gap_to(self, place: Point) -> Gap {
   path = @path()
   pieces = path.size - 1
   gaps = List.filled_by(pieces, at => {
     (span, offset) = (path[at + 1] - path[at], place - path[at])
     share = (offset.dot(span) / span.length_squared()).clamp(0.0, 1.0)
-    gap = (offset - span * share).length()
+    distance = (offset - span * share).length()
     width = mix(@first_width, @last_width, (F64(at) + share) / F64(pieces)) + outline_width
-    (gap, gap <= width / 2.0)
+    Gap { distance, is_on_strand: distance <= width / 2.0 }
   })
 
-  gaps.min_by(gap => gap.0) else panic("a path has pieces")
+  gaps.min_by(gap => gap.distance) else panic("a path has pieces")
 }
