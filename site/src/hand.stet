@@ -1,7 +1,8 @@
 // The player's hand: what it's over, what it has hold of, and the root that it has chosen.
 import widgets/toasts
-import ./aim { Aim, Caption, aim_at }
+import ./aim { Aim, aim_at }
 import ./arrows { Arrow, arrow_steps }
+import ./captions { Caption, caption_for }
 import ./picture/camera { Camera }
 import ./play
 import ./pointing { spot_near }
@@ -38,15 +39,14 @@ live source: Size? = if @held is not none {
   play.game.fig.tips.first_where(tip => tip.root == @chosen)?.root
 }
 
-pub live aim: (Size, Aim)? = if @cursor is some(spot) and not play.game.is_over() {
-  is_chosen = @chosen is not none and play.game.fig.roots.ending_at(spot) == @chosen
-  (spot, if is_chosen { Aim.let_go } else { aim_at(play.game, spot, @source) })
+live aim: Aim? = if @cursor is some(spot) and not play.game.is_over() {
+  aim_at(play.game, spot, @chosen, @source)
 } else {
   none
 }
 
-pub live caption: Caption? = if @aim is some((spot, intent)) and play.outlook is some(outlook) {
-  intent.caption(play.game, spot, outlook.verdict)
+pub live caption: Caption? = if @aim is some(aim) and play.outlook is some(outlook) {
+  caption_for(aim, play.game, outlook.verdict)
 } else {
   none
 }
@@ -70,7 +70,7 @@ pub fn lift(event: PointerEvent) {
   began = @press else return
   if began.pointer != event.id { return }
   point(event)
-  if @cursor == began.spot or (@held is not none and @aim is some((_, :grow(_, _)))) { act() }
+  if @cursor == began.spot or (@held is not none and @aim?.intent is some(:grow(_, _))) { act() }
   @press = none
   if event.touch { @cursor = none }
 }
@@ -83,7 +83,7 @@ pub fn step(arrow: Arrow) {
 
 // Space stands in for a drag: it takes hold of a root, and at an empty spot it sends that root.
 pub fn grip() {
-  (spot, _) = @aim else return
+  spot = @aim?.spot else return
   root = play.game.fig.roots.ending_at(spot) else return act()
   @last_chosen = root
   @is_gripping = true
@@ -101,7 +101,7 @@ pub fn let_go() {
 
 // Does what the caption at the cursor says.
 pub fn act() {
-  (spot, intent) = @aim else return let_go()
+  intent = @aim?.intent else return let_go()
   match intent {
     :choose(root) => {
       @last_chosen = root
@@ -112,7 +112,7 @@ pub fn act() {
       play.make(move)
       @last_chosen = none
     }
-    :call_off => play.make(:call_off(spot))
+    :call_off(move) => play.make(move)
     :out_of_reach => toasts.show("Feel your way there first. A root senses two cracks ahead.")
   }
 }

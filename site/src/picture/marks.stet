@@ -1,6 +1,6 @@
 // The marks over the picture that show what's planned, and what a click would do.
 import browser
-import ../aim { Aim, Caption }
+import ../captions { Caption }
 import ../rules/game { Game }
 import ./brush { Pen, Point, dot, glow, line, place_of, point, polygon, ring }
 import ./strands { Strand, width_of }
@@ -9,7 +9,7 @@ const gold = "#ffd45e"
 const green = "#b5f58a"
 const scorch = "#ff5a3c"
 
-pub data Marks { next: Game?, chosen: Size?, aim: (Size, Aim)?, caption: Caption? }
+pub data Marks { next: Game?, chosen: Size?, caption: Caption? }
 
 pub fn paint_marks(pen: Pen, game: Game, strands: [Strand], marks: Marks, seconds: F64) {
   next = marks.next else return
@@ -30,14 +30,18 @@ pub fn paint_marks(pen: Pen, game: Game, strands: [Strand], marks: Marks, second
     dot(pen, end, 4.6, if tip.is_guided() { gold } else { green })
   }
 
-  if marks.aim is some((spot, aim)) and marks.caption is some(caption) {
-    if aim is :grow(_, route) {
-      paint_course(pen, game, route.root, route.course, "white", seconds)
-    }
+  if marks.caption is some(caption) { paint_aim(pen, game, caption, seconds) }
+}
 
-    ring(pen, place_of(game.land.spots[spot]), 12.0, 1.5, "white")
-    paint_caption(pen, place_of(game.land.spots[spot]), caption)
+// Rings the spot that's aimed at, under its caption, and shows the way that a nudge would take.
+fn paint_aim(pen: Pen, game: Game, caption: Caption, seconds: F64) {
+  if caption.aim.intent is :grow(_, route) {
+    paint_course(pen, game, route.root, route.course, "white", seconds)
   }
+
+  place = place_of(game.land.spots[caption.aim.spot])
+  ring(pen, place, 12.0, 1.5, "white")
+  paint_caption(pen, place, caption)
 }
 
 // Lights up the stretches that thickening would change.

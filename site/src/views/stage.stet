@@ -28,7 +28,7 @@ fn animate(canvas: HTMLCanvasElement) {
       if scene.progress == 1.0 { painter.paint_still(scene) }
     }
 
-    marks = Marks { next: play.next, chosen: hand.chosen, aim: hand.aim, caption: hand.caption }
+    marks = Marks { next: play.next, chosen: hand.chosen, caption: hand.caption }
     painter.paint_frame(scene, marks, if is_calm { 0.0 } else { seconds })
   }
 }
@@ -41,7 +41,7 @@ pub view Stage() {
     role="application"
     tabindex="0"
     aria-label="The ground under the fig. The arrow keys move from spot to spot, Enter acts, and Space takes hold of a root."
-    class.aiming={hand.aim is not none}
+    class.aiming={hand.caption is not none}
     on.pointerdown={hand.put_down(event)}
     on.pointermove={hand.point(event)}
     on.pointerup={hand.lift(event)}

@@ -1,10 +1,11 @@
+import ./aim { aim_at }
 import ./rules/outlook { outlook_of }
 import ./rules/players { Player, play_through }
 import ./rules/sample_games { left_alone, starving_game }
 import ./rules/samples { well }
 
-fn caption_at(game: Game, spot: Size, from: Size? = none) -> Caption {
-  aim_at(game, spot, from).caption(game, spot, outlook_of(game).verdict)
+fn caption_at(game: Game, spot: Size) -> Caption {
+  caption_for(aim_at(game, spot, none, none), game, outlook_of(game).verdict)
 }
 
 test "a caption gives a route's whole cost and how long it takes" {
