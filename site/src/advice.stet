@@ -1,5 +1,6 @@
 // What to tell the player, from where their fig has got to.
 import ./rules/calendar { seasons_a_year, year_of }
+import ./rules/fig { Ledger, fewest_leaves }
 import ./rules/game { Game, Move }
 import ./rules/land { Ground }
 import ./rules/outlook { Verdict, changed_verdict }
@@ -37,12 +38,12 @@ fn has_root_in(game: Game, ground: Ground) -> Bool {
   game.fig.roots.all.any(root => root.is_living and game.land.spots[root.spot].ground == ground)
 }
 
-// What will go wrong when this season passes, given the game that it leads to.
-pub fn warning_for(next: Game) -> Text? {
-  if not next.fig.is_alive() { return "The fig will die this season without more water." }
-  starved = (next.history.last() else panic("a season leaves a ledger")).starved
-  if starved == 0 { return none }
-  "Sugar won't cover the upkeep, so {starved.with_noun("stretch", "stretches")} of root will starve."
+// What will go wrong when this season passes, given the ledger that it will leave.
+pub fn warning_for(ledger: Ledger) -> Text? {
+  if ledger.leaves < fewest_leaves { return "The fig will die this season without more water." }
+  if ledger.starved == 0 { return none }
+  stretches = ledger.starved.with_noun("stretch", "stretches")
+  "Sugar won't cover the upkeep, so {stretches} of root will starve."
 }
 
 const ordinals: List<Text> = ["first", "second", "third", "fourth"]

@@ -1,5 +1,4 @@
 import test_tabs
-import ./rules/fig { Ledger }
 import ./rules/game { Move }
 import ./rules/players { play_through }
 import ./rules/samples { blank_ledger, well }
@@ -21,9 +20,14 @@ test "the advice follows a root on its way down" {
 }
 
 test "a warning counts the roots that will starve" {
-  ledger = Ledger { ..blank_ledger, starved: 3 }
-  expect warning_for(Game { ..Game(well()), history: [ledger] })
+  expect warning_for(Ledger { ..blank_ledger, leaves: 4, starved: 3 })
     == "Sugar won't cover the upkeep, so 3 stretches of root will starve."
+}
+
+test "a fig that will have three leaves is warned of its death, whatever starves" {
+  expect warning_for(Ledger { ..blank_ledger, leaves: 3, starved: each(0, 3) })
+    == "The fig will die this season without more water."
+  expect warning_for(Ledger { ..blank_ledger, leaves: 4 }) is none
 }
 
 test "the page warns of the season that will kill the fig, and not before" with test_tabs {

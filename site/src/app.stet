@@ -34,8 +34,8 @@ view Page() {
           <Icon name={icons.rotate_ccw}/>
         </button>
       </header>
-      if play.next is some(next) and play.outlook is some(outlook) {
-        <SeasonPanel game={play.game} next={next} outlook={outlook}/>
+      if play.outlook is some(outlook) {
+        <SeasonPanel game={play.game} outlook={outlook}/>
       } else {
         <Ending game={play.game}/>
       }

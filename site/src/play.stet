@@ -16,8 +16,9 @@ live land = carve(@seed)
 pub live game = @saved.value.replay(@land)
 pub live can_undo = @saved.value.can_undo()
 
-// The game as it will be when this season has passed. The forecast is read from it, so it's exact.
+// The game as it will be when this season has passed, for the picture's arrows and crosses.
 pub live next = @game.after(:pass_season)
+
 pub live outlook: Outlook? = if @game.is_over() { none } else { outlook_of(@game) }
 
 // A move gives the slot a game of its own, even if it can't be saved. That stops this task, and its

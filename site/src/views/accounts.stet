@@ -33,14 +33,14 @@ pub view Gauges(game: Game, ledger: Ledger) {
   </dl>
 }
 
-pub view Budget(ledger: Ledger, sugar_left: Int) {
+pub view Budget(ledger: Ledger) {
   <section class="budget">
     <h3>"Sugar, when this season passes"</h3>
     <dl>
       <div><dt>"Made by the leaves"</dt><dd>"+{ledger.made}"</dd></div>
       <div><dt>"Upkeep of the roots"</dt><dd>"−{ledger.upkeep}"</dd></div>
       <div><dt>"Growth at the tips"</dt><dd>"−{ledger.growth}"</dd></div>
-      <div><dt>"In store next season"</dt><dd>"{sugar_left}"</dd></div>
+      <div><dt>"In store next season"</dt><dd>"{ledger.sugar}"</dd></div>
     </dl>
   </section>
 }

@@ -9,8 +9,7 @@ import ./accounts { Budget, Gauges }
 import ./almanac { Almanac }
 import ./tending { ChosenRoot, RockSwitch, UnguidedTips }
 
-// `next` is the game as it will be when this season has passed.
-pub view SeasonPanel(game: Game, next: Game, outlook: Outlook) {
+pub view SeasonPanel(game: Game, outlook: Outlook) {
   // On a phone, the chosen root's buttons are at the top of a panel that may have been scrolled.
   task show_chosen_root {
     run while hand.chosen is not none
@@ -19,7 +18,7 @@ pub view SeasonPanel(game: Game, next: Game, outlook: Outlook) {
     Window.scroll("panel", 0, 0)
   }
 
-  ledger = next.history.last() else panic("a season leaves a ledger")
+  ledger = outlook.seasons[game.season()]
 
   <Almanac season={game.season()} outlook={outlook}/>
   <Gauges game={game} ledger={ledger}/>
@@ -34,12 +33,12 @@ pub view SeasonPanel(game: Game, next: Game, outlook: Outlook) {
     </section>
   }
   <RockSwitch game={game} verdict={outlook.verdict}/>
-  <Budget ledger={ledger} sugar_left={next.fig.sugar}/>
+  <Budget ledger={ledger}/>
   <footer>
     <p class="verdict" class.lives={outlook.verdict is :lives(_, _)} role="status">
       "Outlook: {describe_verdict(outlook.verdict)}."
     </p>
-    if warning_for(next) is some(warning) { <p role="alert">{warning}</p> }
+    if warning_for(ledger) is some(warning) { <p role="alert">{warning}</p> }
     <button disabled={not play.can_undo} on.click={play.undo()}>
       <Icon name={icons.undo_2}/>"Undo"
     </button>

@@ -96,8 +96,7 @@ pub view RockSwitch(game: Game, verdict: Verdict) {
       checked={is_on}
       on.change={play.make(:keep_out_of_rock(checked))}
     />
-    <b>"Keep out of rock"</b><span>{effect}</span>
-    if promise is some(sequel) { <small>{sequel}</small> }
+    <DeedWords name="Keep out of rock" effect={effect} promise={promise}/>
   </label>
 }
 
@@ -107,7 +106,12 @@ fn describe_deed(effect: Str, promise: Text?) -> Text {
 
 view Deed(name: Str, effect: Str, promise: Text?, ...button) {
   <button class="deed" aria-label={name} aria-description={describe_deed(effect, promise)} ...>
-    <b>{name}</b><span>{effect}</span>
-    if promise is some(sequel) { <small>{sequel}</small> }
+    <DeedWords name={name} effect={effect} promise={promise}/>
   </button>
+}
+
+view DeedWords(name: Str, effect: Str, promise: Text?) {
+  <b>{name}</b>
+  <span>{effect}</span>
+  if promise is some(sequel) { <small>{sequel}</small> }
 }
