@@ -15,9 +15,12 @@ pub table Arrow | heading: Point {
 // have steps too, since another tab's new game can leave the cursor on one.
 pub type Steps = Map<(Size, Arrow), Size>
 
-// Some arrows lead from any known spot to any other. The best steps can go round a spot, and then
-// the nearest spot with no way to it takes a short step instead. That gets nearer, so it can't be
-// one that was shortened before, and the mending comes to an end.
+// Returns steps by which the arrow keys can get from any known spot to any other. Each arrow starts
+// with its best step, but those can pass a spot by. So while a spot is stranded from some goal, its
+// arrow toward that goal is given a short step instead.
+//
+// The loop ends because no arrow is shortened twice. A short step lands nearer to the goal, and
+// every nearer spot has a way there. So a spot whose arrow was already short wouldn't be stranded.
 pub fn arrow_steps(game: Game) -> Steps {
   (land, known) = (game.land, known_spots(game.fig.roots, game.land).keys())
   var steps = Steps()
@@ -27,7 +30,7 @@ pub fn arrow_steps(game: Game) -> Steps {
     }
   }
 
-  while stranded(steps, known, land) is some((from, goal)) {
+  while stranded(steps, known, land) is some(Stranded { from, goal }) {
     arrow = arrow_along(offset(from, goal, land))
     steps[(from, arrow)] = short_step(from, arrow, known, land)
   }
@@ -72,8 +75,12 @@ fn short_step(from: Size, arrow: Arrow, known: [Size], land: Land) -> Size {
     else panic("the arrow points at a goal")
 }
 
-// A goal that some known spots have no way to, after the nearest of those.
-fn stranded(steps: Steps, known: [Size], land: Land) -> (Size, Size)? {
+// No run of steps leads from the known spot `from` to the known spot `goal`.
+data Stranded { from: Size, goal: Size }
+
+// Returns the first goal that some spot has no way to, with the nearest such spot as `from`.
+// Returns none if the steps link all the known spots.
+fn stranded(steps: Steps, known: [Size], land: Land) -> Stranded? {
   var comes_from = List.filled(land.spots.size, List<Size>())
   for (from, _), to in steps { comes_from[to].push(from) }
 
@@ -87,7 +94,7 @@ fn stranded(steps: Steps, known: [Size], land: Land) -> (Size, Size)? {
 
     lost = known.filter(spot => not has_way[spot])
     if lost.min_by(spot => length_of(offset(spot, goal, land))) is some(from) {
-      return (from, goal)
+      return Stranded { from, goal }
     }
   }
 

@@ -4,8 +4,7 @@ import math { pi }
 import random { Rng }
 import ../rules/karst { cave_half_width, pool_y, roof_y }
 import ./brush {
-  Pen, Point, band, between, bumps, dot, glow, line, outline, oval, point, polygon, ring, sample,
-  wash,
+  Pen, Point, band, between, bumps, dot, glow, line, outline, oval, point, polygon, sample, wash,
 }
 
 const far_shore = pool_y - 8.0

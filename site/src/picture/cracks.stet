@@ -3,7 +3,7 @@ import browser
 import ../rules/game { Game }
 import ../rules/land { Spot }
 import ../rules/routes { known_spots }
-import ./brush { Pen, Point, bumps, dot, glow, line, oval, place_of, point, ribbon, ring, sample }
+import ./brush { Pen, Point, bumps, dot, glow, oval, place_of, point, ribbon, ring, sample }
 
 const darkness = "#262019"
 
@@ -12,10 +12,7 @@ pub fn paint_cracks(pen: Pen, game: Game) {
   clarity = clarity_of_spots(game)
   for at, spot in spots {
     for crack in spot.cracks {
-      if not (spot.ground is :rock | :pocket or spots[crack.to].ground is :rock | :pocket) {
-        continue
-      }
-
+      if not (spot.ground.is_rock() or spots[crack.to].ground.is_rock()) { continue }
       paint_crack(pen, spot, place_of(spots[crack.to]), clarity[at], clarity[crack.to])
     }
   }

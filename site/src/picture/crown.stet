@@ -1,5 +1,4 @@
 // The fig above ground. It gets taller with age, and its foliage follows its count of leaves.
-import browser
 import random { Rng }
 import ../rules/calendar { season_count }
 import ../rules/game { Game }

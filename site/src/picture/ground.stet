@@ -3,7 +3,7 @@ import browser
 import random { Rng }
 import ../rules/karst { bedrock_y, surface_y }
 import ./brush {
-  Pen, band, between, bumps, horizon, line, oval, point, polygon, sample, stratum, wash,
+  Pen, Point, between, bumps, horizon, line, outline, oval, point, polygon, sample, stratum, wash,
 }
 
 const bottom = 1010.0
@@ -52,13 +52,13 @@ fn paint_fossil(pen: Pen, edit rng: Rng) {
 }
 
 // Darkens the ground to each side of where roots can grow.
-fn shade_edges(pen: Pen, ground: [brush.Point]) {
+fn shade_edges(pen: Pen, ground: [Point]) {
   shade = pen.create_linear_gradient(-900, 0, 900, 0)
   for (at, darkness) in [(0.0, 0.78), (0.3, 0.0), (0.7, 0.0), (1.0, 0.78)] {
     shade.add_color_stop(at, "rgb(10 15 18 / {darkness})")
   }
 
-  brush.outline(pen, ground)
+  outline(pen, ground)
   pen.fill_style = shade
   pen.fill()
 }

@@ -1,8 +1,7 @@
 // Puts the picture together. What seldom changes is kept on canvases of its own, so that most
 // frames paint only the few things that move.
 import browser
-import ../rules/game { Game }
-import ../rules/water { Flow, rise }
+import ../rules/water { Flow }
 import ./brush { Pen }
 import ./camera { Camera }
 import ./cave { paint_cave, paint_cave_life }

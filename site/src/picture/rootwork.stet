@@ -5,7 +5,7 @@ import ../rules/karst { pool_y }
 import ../rules/land { Ground }
 import ../rules/roots { Roots, trunk }
 import ../rules/water { Flow, drops_a_unit }
-import ./brush { Pen, between, bumps, dot, line, mix, point, ribbon, ring, sample }
+import ./brush { Pen, between, bumps, line, mix, point, ribbon, ring, sample }
 import ./scene { Scene }
 import ./strands { Strand, outline_width, width_of }
 

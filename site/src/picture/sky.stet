@@ -1,5 +1,4 @@
 // The sky and the far forest, which show the weather.
-import browser
 import random
 import ../rules/calendar { Weather }
 import ../rules/karst { surface_y }

@@ -2,7 +2,7 @@
 // root drinks in proportion to its spot's dampness and to the pull that's left when it gets there.
 import ./calendar { Weather }
 import ./land { Land, Spot }
-import ./roots { Root, Roots, cut_off_means_dead, is_cut_off, trunk }
+import ./roots { Root, Roots, cut_off_means_dead, is_cut_off }
 
 pub const drops_a_unit = 1000
 pub const full_pull = 1_000_000

@@ -1,6 +1,7 @@
 import random
 import ./karst { carve }
 import ./land { Crack }
+import ./roots { trunk }
 import ./samples { well, well_roots }
 
 test "one thread in wet topsoil, worked by hand" {
