@@ -1,6 +1,9 @@
 import test_tabs { css, wait }
 import ./rules/game { Move }
-import ./steps { budget, color_at, figure, gauges, open_game, pass_season, sugar }
+import ./steps {
+  budget, caption_in, click_spot, color_at, effect_of, far_right, figure, gauges, left_tip,
+  open_game, pass_season, point_at, sugar, verdict,
+}
 
 with test_tabs
 
@@ -21,6 +24,31 @@ test "the first season's forecast adds up, and comes true" {
   pass_season(tab)
   expect tab.is_visible("Year 1 · Storms")
   expect figure(tab, "Leaves") == "13" and sugar(tab) == "19"
+}
+
+test "the example in README.md runs as shown" {
+  tab = open_game()
+  expect gauges(tab) == ["13", "12 needed", "12", "1 will open", "14", "in store"]
+  expect budget(tab) == ["+12", "−1", "−6", "19"]
+  expect verdict(tab) == "Outlook: the fig dies in the fourth season of year 4."
+
+  point_at(tab, far_right)
+  expect caption_in(tab) == "Grow here: 6 sugar, 2 seasons. In soil, 80% damp."
+  click_spot(tab, far_right)
+  expect gauges(tab) == ["13", "12 needed", "12", "1 will open", "14", "in store"]
+  expect budget(tab) == ["+12", "−1", "−8", "17"]
+
+  click_spot(tab, left_tip)
+  expect effect_of(tab, "Thicken") == "1 sugar makes a cord: +0.3 water"
+  tab.click("Thicken")
+  expect gauges(tab) == ["14", "12 needed", "12", "2 will open", "13", "in store"]
+  expect budget(tab) == ["+12", "−1", "−8", "16"]
+
+  pass_season(tab)
+  expect tab.is_visible("Year 1 · Storms")
+  expect gauges(tab) == ["27", "14 needed", "14", "12 will open", "16", "in store"]
+  expect budget(tab) == ["+14", "−2", "−6", "22"]
+  expect verdict(tab) == "Outlook: the fig dies in the fourth season of year 4."
 }
 
 test "a double click passes one season" {
